@@ -1,0 +1,13 @@
+# Notes
+
+## Open questions about the spec
+- The spec says that one adjacent swap in each group is *always* corrected, and leaves ties to the builder. A tie between two neighbours is taken to use up that group's one swap, whether or not it's read the right way round. So nothing is promised for a group that has both a tie and a swap.
+- The checksum is taken to guard against leaks and accidents, and not against someone who forges a capsule.
+
+## Rules that must always hold
+1. However the cells drain, if each group stays in order, I get back exactly the message that I wrote.
+2. If two cells that are neighbours in rank trade places, I still get my message back, even if that happens in every group at once.
+3. I'm never handed a message that doesn't match the checksum stored with it. Heavier damage is an error, and so is a capsule that has drained flat.
+4. No readings, however damaged, crash the decoder.
+5. A simulated cell never gains charge, and the same seed always gives the same capsule.
+6. A megabyte is encoded, aged and decoded within seconds.

@@ -1,0 +1,94 @@
+// The code for one group of cells. It stores 24 bits in the order of 12 charges.
+//
+// An *inversion* is a pair of cells of which the later is strictly the fuller. Counting, for each
+// cell i, the inversions that end at it gives a digit from 0 to i, and each choice of those digits
+// stands for exactly one order.
+//
+//   cell      0   1   2   3   4   5   6   7   8   9  10  11
+//   weight    0   1   2   6   3   4   5   7   8   9  10  11
+//   digit         |-check-|   |---- value, lowest first ---|
+//
+// The last eight digits are the value, in the mixed radix 5, 6 … 12. The three check digits make
+// the weighted sum of all the digits a multiple of 24.
+
+pub module
+
+pub const size = 12
+
+const first_value_cell = 4
+const modulus = 24
+
+// The check digits have 2, 3 and 4 values, so their weights of 1, 2 and 6 reach every remainder.
+const weights: [u8; size] = [0, 1, 2, 6, 3, 4, 5, 7, 8, 9, 10, 11]
+
+// The charges that are written, from the emptiest to the fullest. A leak takes a fraction of a
+// charge, so each is a quarter more than the last, which makes all neighbours equally slow to swap.
+const levels: [u16; size] = [
+  5154, 6442, 8053, 10_066, 12_583, 15_729, 19_661, 24_576, 30_720, 38_400, 48_000, 60_000,
+]
+
+pub type Charges = [u16; size]
+pub type Value = Int where 0 <= it < 1 << 24
+pub type Reading = intact(Value) | unreadable
+
+type Digits = [u8; size]
+
+// Returns the charges that store a value.
+pub fn write(value: Value) -> Charges { charges_for(codeword(value)) }
+
+// Returns the value that's stored in the order of these charges.
+pub fn read(charges: Charges) -> Reading {
+  digits = inversions(charges)
+  if weighted_sum(digits) % modulus != 0 { return :unreadable }
+
+  // The digits can count a little past 24 bits, but those orders are never written.
+  :intact(Value.of(number_in(digits)) else return :unreadable)
+}
+
+fn codeword(value: Value) -> Digits {
+  var digits = [u8(0); size], rest: Int = value
+  for cell in first_value_cell..size {
+    digits[cell] = u8(rest % (cell + 1))
+    rest /= cell + 1
+  }
+
+  shortfall = (modulus - weighted_sum(digits) % modulus) % modulus
+  digits[1] = u8(shortfall % 2)
+  digits[2] = u8(shortfall / 2 % 3)
+  digits[3] = u8(shortfall / 6)
+  digits
+}
+
+fn number_in(digits: Digits) -> Int {
+  var number = 0
+  for cell in reverse first_value_cell..size { number = number * (cell + 1) + digits[cell] }
+  number
+}
+
+fn weighted_sum(digits: Digits) -> Int {
+  var sum = 0
+  for cell in 0..size { sum += Int(weights[cell]) * digits[cell] }
+  sum
+}
+
+// Slots each cell in above as many of the earlier ones as its digit says.
+fn charges_for(digits: Digits) -> Charges {
+  var ranks = digits
+  for cell in 1..size {
+    for earlier in 0..cell { ranks[earlier] += u8(ranks[earlier] >= digits[cell]) }
+  }
+
+  var charges = [u16(0); size]
+  for cell in 0..size { charges[cell] = levels[ranks[cell]] }
+  charges
+}
+
+// A tie isn't an inversion, so of two equal cells the earlier counts as the fuller.
+fn inversions(charges: Charges) -> Digits {
+  var digits = [u8(0); size]
+  for cell in 1..size {
+    for earlier in 0..cell { digits[cell] += u8(charges[earlier] < charges[cell]) }
+  }
+
+  digits
+}

@@ -10,6 +10,11 @@
 //
 // The last eight digits are the value, in the mixed radix 5, 6 … 12. The three check digits make
 // the weighted sum of all the digits a multiple of 24.
+//
+// When two cells that are neighbours in rank trade places, one inversion comes or goes. That moves
+// one digit by 1, and the sum by that digit's weight. The weights and their negatives all differ
+// modulo 24, so the sum's remainder says which digit moved, and which way. The idea is from Jiang,
+// Schwartz and Bruck, "Correcting Charge-Constrained Errors in the Rank-Modulation Scheme" (2010).
 
 pub module
 
@@ -20,6 +25,7 @@ const modulus = 24
 
 // The check digits have 2, 3 and 4 values, so their weights of 1, 2 and 6 reach every remainder.
 const weights: [u8; size] = [0, 1, 2, 6, 3, 4, 5, 7, 8, 9, 10, 11]
+const cell_of_weight: [u8; size] = [0, 1, 2, 4, 5, 6, 3, 7, 8, 9, 10, 11]
 
 // The charges that are written, from the emptiest to the fullest. A leak takes a fraction of a
 // charge, so each is a quarter more than the last, which makes all neighbours equally slow to swap.
@@ -29,20 +35,43 @@ const levels: [u16; size] = [
 
 pub type Charges = [u16; size]
 pub type Value = Int where 0 <= it < 1 << 24
-pub type Reading = intact(Value) | unreadable
+
+// Two or more swaps can look like one swap of another value, or like none. Only the checksum of the
+// whole message can tell.
+pub type Reading = intact(Value) | corrected(Value) | unreadable
 
 type Digits = [u8; size]
 
 // Returns the charges that store a value.
 pub fn write(value: Value) -> Charges { charges_for(codeword(value)) }
 
-// Returns the value that's stored in the order of these charges.
-pub fn read(charges: Charges) -> Reading {
-  digits = inversions(charges)
-  if weighted_sum(digits) % modulus != 0 { return :unreadable }
+// Returns the value that's stored in the order of these charges, undoing one adjacent swap.
+pub fn read(charges: Charges) -> Reading { decode(inversions(charges)) }
 
+fn decode(digits: Digits) -> Reading {
   // The digits can count a little past 24 bits, but those orders are never written.
-  :intact(Value.of(number_in(digits)) else return :unreadable)
+  syndrome = weighted_sum(digits) % modulus
+  if syndrome == 0 {
+    return :intact(Value.of(number_in(digits)) else return :unreadable)
+  }
+
+  mended = undo_swap(digits, syndrome) else return :unreadable
+  :corrected(Value.of(number_in(mended)) else return :unreadable)
+}
+
+// Returns none if no single swap could have led to these digits.
+fn undo_swap(digits: Digits, syndrome: Int) -> Digits? {
+  require 0 < syndrome < modulus
+
+  if syndrome == modulus / 2 { return none }
+  has_risen = syndrome < modulus / 2
+  cell = cell_of_weight[if has_risen { syndrome } else { modulus - syndrome }]
+  digit = Int(digits[cell]) + if has_risen { -1 } else { 1 }
+  if digit < 0 or digit > cell { return none }
+
+  var mended = digits
+  mended[cell] = u8(digit)
+  mended
 }
 
 fn codeword(value: Value) -> Digits {

@@ -1,3 +1,5 @@
+import random
+
 // Lists the cells from the fullest to the emptiest.
 fn order_of(charges: Charges) -> List<Int> {
   List.filled_by(12, cell => cell).sorted_by(cell => -Int(charges[cell]))
@@ -29,4 +31,80 @@ test "an order that counts past 24 bits is unreadable" {
   charges = charges_for([0, 1, 2, 3, 0, 0, 0, 0, 0, 0, 0, 11])
   expect weighted_sum(inversions(charges)) == 144
   expect read(charges) == :unreadable
+}
+
+test "any adjacent swap is corrected" (value: Value) {
+  order = order_of(write(value))
+  for place in 1..12 {
+    var charges = write(value)
+    charges.swap(order[place - 1], order[place])
+    expect read(charges) == :corrected(value)
+  }
+}
+
+test "a tie between neighbours keeps the value, and goes to the earlier cell" (value: Value) {
+  order = order_of(write(value))
+  for place in 1..12 {
+    (fuller, emptier) = (order[place - 1], order[place])
+    var charges = write(value)
+    charges[fuller] = charges[emptier]
+    expect read(charges) == if fuller < emptier { :intact(value) } else { :corrected(value) }
+  }
+}
+
+test "damage that no single swap explains is unreadable" {
+  // The sum is 12, which is no digit's weight.
+  expect read(charges_for([0, 0, 0, 2, 0, 0, 0, 0, 0, 0, 0, 0])) == :unreadable
+
+  // The sum is 3, which blames cell 4 for an inversion that it doesn't have.
+  expect read(charges_for([0, 1, 1, 0, 0, 0, 0, 0, 0, 0, 0, 0])) == :unreadable
+
+  // The sum is 23, which asks cell 1 for a second inversion.
+  expect read(charges_for([0, 1, 2, 3, 0, 0, 0, 0, 0, 0, 0, 0])) == :unreadable
+}
+
+// A plain reader, which shares no code or tables with the real one. It sorts the cells,
+// and finds a correction by trying every digit.
+fn plain_read(charges: [u16]) -> Reading {
+  var digits = List.filled(12, 0)
+  order = List.filled_by(12, cell => cell).sorted_by(cell => (-Int(charges[cell]), cell))
+  for place, cell in order { digits[cell] = order[place..].count(below => below < cell) }
+
+  if plain_value(digits) is some(value) { return :intact(value) }
+  for cell in 0..12 {
+    for change in [-1, 1] {
+      var guess = copy digits
+      guess[cell] += change
+      if plain_value(guess) is some(value) { return :corrected(value) }
+    }
+  }
+
+  :unreadable
+}
+
+fn plain_value(digits: [Int]) -> Value? {
+  var sum = 0, number = 0, place_value = 1
+  for cell, weight in [0, 1, 2, 6, 3, 4, 5, 7, 8, 9, 10, 11] {
+    if digits[cell] < 0 or digits[cell] > cell { return none }
+    sum += weight * digits[cell]
+    if cell >= 4 {
+      number += place_value * digits[cell]
+      place_value *= cell + 1
+    }
+  }
+
+  if sum % 24 == 0 { Value.of(number) } else { none }
+}
+
+test "any charges read as they do for the plain reader" (charges: Charges) {
+  expect read(charges) == plain_read(charges)
+}
+
+// Generated charges are mostly ties, so this covers orders in which all the cells differ.
+test "shuffled charges read as they do for the plain reader" (seed: Int) {
+  var rng = random.new(seed), charges = levels
+  for _ in 0..20 {
+    rng.shuffle(edit charges)
+    expect read(charges) == plain_read(charges)
+  }
 }

@@ -1,0 +1,38 @@
+// Wraps a message so that it fills whole groups, and so that damage shows.
+//
+//   the message
+//   0 to 2 bytes   zeros, up to a multiple of 3 bytes
+//   1 byte         how many zeros that was
+//   8 bytes        the CRC-64 (as in xz) of all the above, lowest byte first
+//
+// The checksum covers the count, so it never covers nothing. That matters since cells that have
+// drained flat read as zeros, and the CRC of nothing is 0.
+
+import crc
+
+pub const bytes_per_group = 3
+
+const checksum_size = 8
+const trailer_size = 1 + checksum_size
+
+pub fn wrap(message: [u8]) -> List<u8> {
+  padding = (-message.size).floor_mod(bytes_per_group)
+  var frame = List<u8>()
+  frame.reserve(message.size + padding + trailer_size)
+  frame.extend(message)
+  frame.grow_by(padding, 0)
+  frame.push(u8(padding))
+  frame.put_le64(crc.crc64(0, frame))
+  frame
+}
+
+// Returns the size of the message at the start of a frame, or none if the frame is damaged.
+pub fn message_size(frame: [u8]) -> Size? {
+  if frame.size < trailer_size { return none }
+  checksum_at = frame.size - checksum_size
+  if frame.load_le64(checksum_at) != crc.crc64(0, frame[..checksum_at]) { return none }
+
+  padding = frame[checksum_at - 1]
+  if padding >= bytes_per_group { return none }
+  Size.of(frame.size - trailer_size - padding)
+}

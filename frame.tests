@@ -1,0 +1,35 @@
+fn with_checksum(bytes: [u8]) -> List<u8> { concat([bytes, crc.crc64(0, bytes).le_bytes()]) }
+
+test "the layout, at each amount of padding" {
+  expect wrap("") == with_checksum([0])
+  expect wrap("a") == with_checksum(['a', 0, 0, 2])
+  expect wrap("ab") == with_checksum(['a', 'b', 0, 1])
+  expect wrap("abc") == with_checksum(['a', 'b', 'c', 0])
+}
+
+test "a frame fills whole groups, and gives back its message" (message: List<u8>) {
+  frame = wrap(message)
+  expect frame.size % 3 == 0
+  expect message_size(frame) == message.size
+  expect frame.starts_with(message)
+}
+
+test "any flipped bit shows" {
+  var frame = wrap("Open in 2077.")
+  frame[each(0..frame.size)] ^= u8(1) << each(0..8)
+  expect message_size(frame) is none
+}
+
+test "a frame that's cut short is refused" {
+  frame = wrap("Open in 2077.")
+  for size in 0..frame.size { expect message_size(frame[..size]) is none }
+}
+
+test "zeros aren't a frame" {
+  for size in 0..300 { expect message_size(List.filled(size, u8(0))) is none }
+}
+
+test "impossible padding is refused, even under a right checksum" {
+  expect message_size(with_checksum([1])) is none
+  expect message_size(with_checksum([0, 0, 0, 3])) is none
+}

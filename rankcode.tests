@@ -1,0 +1,108 @@
+import random
+
+const letter = "To whoever opens this: we hope that the bees are well."
+
+// Makes the cell at a place in a group's order trade charges with the next emptier one.
+fn swap_neighbours(edit cells: [u16], index: Int, place: Int) {
+  order = List.filled_by(12, cell => index * 12 + cell).sorted_by(cell => -Int(cells[cell]))
+  cells.swap(order[place], order[place + 1])
+}
+
+test "decoding undoes encoding" (message: List<u8>) {
+  expect decode(encode(message)) == Decoded { message, corrected_groups: 0 }
+}
+
+test "a message takes 4 cells a byte, and 36 to 44 more" {
+  expect ["", "a", "ab", "abc", "abcd"].map(text => encode(text).size) == [36, 48, 48, 48, 60]
+}
+
+test "each group holds three bytes, lowest first" {
+  expect encode([1, 2, 3])[..12] == group.write(0x03_02_01)
+}
+
+test "any draining that keeps each group in order keeps the message" (
+  message: List<u8>,
+  seed: Int,
+) {
+  var rng = random.new(seed), cells = encode(message)
+  for start in 0..cells.size by 12 {
+    // From the emptiest up, each cell keeps any amount that's more than the one below it kept.
+    var least = 0
+    for cell in List.filled_by(12, i => start + i).sorted_by(i => cells[i]) {
+      kept = rng.between(least, if rng.chance(0.5) { least } else { Int(cells[cell]) })
+      cells[cell] = u16(kept)
+      least = kept + 1
+    }
+  }
+
+  expect decode(cells) == Decoded { message, corrected_groups: 0 }
+}
+
+test "a swap in every group at once is corrected" (message: List<u8>, seed: Int) {
+  var rng = random.new(seed), cells = encode(message)
+  groups = cells.size / 12
+  for index in 0..groups { swap_neighbours(edit cells, index, rng.below(11)) }
+  expect decode(cells) == Decoded { message, corrected_groups: groups }
+}
+
+test "two swaps in any one group are refused, unless they cancel" {
+  fresh = encode(letter)
+  var refusals = Set<Text>()
+  for index in 0..fresh.size / 12 {
+    for first in 0..11 {
+      for second in 0..11 {
+        if first == second { continue }
+        var cells = copy fresh
+        swap_neighbours(edit cells, index, first)
+        swap_neighbours(edit cells, index, second)
+        _ = decode(cells) catch e {
+          expect e == :unreadable_group(index) or e == :bad_checksum
+          refusals.add(if e is :bad_checksum { "checksum" } else { "group" })
+          continue
+        }
+
+        panic("swaps at {first} and {second} in group {index} were accepted")
+      }
+    }
+  }
+
+  // Both defences were needed.
+  expect refusals.size == 2
+}
+
+test "heavy damage never gives a wrong message" (message: List<u8>, swaps: u8, seed: Int) {
+  var rng = random.new(seed), cells = encode(message)
+  for _ in 0..swaps {
+    swap_neighbours(edit cells, rng.below(cells.size / 12), rng.below(11))
+  }
+
+  decoded = decode(cells) catch _ { return }
+  expect decoded.message == message
+}
+
+test "cells that have drained flat are refused" {
+  cells = encode(each("", letter)).map(_ => u16(0))
+  expect decode(cells) fails :bad_checksum
+}
+
+test "cells that are cut short anywhere are refused" {
+  cells = encode(letter)
+  for size in 0..cells.size {
+    if size % 12 == 0 {
+      expect decode(cells[..size]) fails :bad_checksum
+    } else {
+      expect decode(cells[..size]) fails :partial_group
+    }
+  }
+}
+
+test "groups that have traded places are refused" {
+  cells = encode(letter)
+  expect decode(cells[12..24] + cells[..12] + cells[24..]) fails :bad_checksum
+}
+
+test "a failure says what's wrong" {
+  expect "{Damaged.partial_group}" == "the cells don't make whole groups of 12"
+  expect "{Damaged.unreadable_group(7)}" == "group 7 has more damage than one swap"
+  expect "{Damaged.bad_checksum}" == "the message doesn't match its checksum"
+}

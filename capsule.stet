@@ -1,0 +1,60 @@
+// A simulated time capsule, whose cells each leak at their own rate.
+//
+// A cell's charge halves at a steady pace. Its rate is the typical one times e^(spread * z), where
+// z is drawn once from the standard normal distribution, so no rate is negative. A reading is
+// rounded to a whole number, which makes ties common once the cells are nearly empty.
+
+pub module
+
+import random
+
+pub type Years = F64 where it >= 0.0 and it.is_finite()
+pub type HalfLife = F64 where it > 0.0 and it.is_finite()
+pub type Spread = F64 where 0.0 <= it <= 1.0
+
+pub data Leak {
+  half_life: HalfLife = 10.0,  // The years in which a typical cell loses half of its charge.
+  spread: Spread = 0.01,       // How much the rates differ, as a fraction of the typical one.
+  seed: Int = 0,               // The same seed gives the same rates.
+}
+
+// Each rate is a multiple of the typical one.
+pub type Capsule { written: List<u16>, rates: List<F32>, half_life: HalfLife }
+  where rates.size == written.size
+
+// Seals cells in a capsule, and draws the rate at which each will leak.
+pub fn Capsule.new(take cells: List<u16>, leak: Leak = Leak {}) -> Capsule {
+  Capsule { rates: draw_rates(cells.size, leak), written: cells, half_life: leak.half_life }
+}
+
+// Returns what each cell reads this long after the capsule was sealed. Reading doesn't disturb the
+// cells, so one capsule can be read at many ages, in any order.
+pub fn Capsule.read_after(self, years: Years) -> List<u16> {
+  drain(@written, @rates, F32(years / @half_life))
+}
+
+simd fn draw_rates(count: Size, leak: Leak) -> List<F32> {
+  var rng = random.new(leak.seed), rates = List.filled(count, F32(0))
+  for cell in 0..count by 2 {
+    (first, second) = rng.normal32_pair()
+    rates[cell] = first
+    if cell + 1 < count { rates[cell + 1] = second }
+  }
+
+  spread = F32(leak.spread)
+  for edit rate in rates { rate = (spread * rate).exp() }
+  rates
+}
+
+simd fn drain(written: [u16], rates: [F32], half_lives: F32) -> List<u16> {
+  require rates.size == written.size
+
+  var readings = List.filled(written.size, u16(0))
+  for cell in 0..written.size {
+    charge = F32(written[cell]) * (-half_lives * rates[cell]).exp2()
+    reading = charge.round().to_int(0, written[cell]) else panic("a leak can only take charge away")
+    readings[cell] = u16(reading)
+  }
+
+  readings
+}

@@ -1,0 +1,79 @@
+import ./rankcode
+
+const letter = "To whoever opens this: we hope that the bees are well."
+
+test "a new capsule reads as it was written" (cells: List<u16>, leak: Leak) {
+  expect Capsule.new(cells, leak).read_after(0.0) == cells
+}
+
+test "with no spread, each half-life halves every charge" {
+  capsule = Capsule.new([60_000, 1000, 7], Leak { half_life: 4.0, spread: 0.0 })
+  expect capsule.read_after(8.0) == [15_000, 250, 2]
+  expect capsule.read_after(2.0) == [42_426, 707, 5]
+}
+
+test "no cell gains charge" (cells: List<u16>, leak: Leak, a: Years, b: Years) {
+  capsule = Capsule.new(cells, leak)
+  earlier = capsule.read_after(min(a, b))
+  later = capsule.read_after(max(a, b))
+  for cell, written in cells { expect written >= earlier[cell] >= later[cell] }
+}
+
+test "extreme leaks drain everything or nothing" {
+  longest = F64.max_value()
+  sieve = Capsule.new([65_535, 1, 0], Leak { half_life: 5e-324, spread: 1.0 })
+  expect sieve.read_after(0.0) == [65_535, 1, 0]
+  expect sieve.read_after(longest) == [0, 0, 0]
+  vault = Capsule.new([65_535, 1, 0], Leak { half_life: longest, spread: 1.0 })
+  expect vault.read_after(1e9) == [65_535, 1, 0]
+}
+
+test "the seed decides the rates" {
+  cells = rankcode.encode(letter)
+  first = Capsule.new(cells, Leak { seed: 1 }).read_after(20.0)
+  expect Capsule.new(cells, Leak { seed: 1 }).read_after(20.0) == first
+  expect Capsule.new(cells, Leak { seed: 2 }).read_after(20.0) != first
+}
+
+test "the readings show the half-life and the spread that were asked for" {
+  capsule = Capsule.new(List.filled(10_001, u16(60_000)), Leak { half_life: 7.0, spread: 0.05 })
+
+  // After one half-life, a cell has halved as many times as its rate.
+  logs = capsule.read_after(7.0).map(charge => (60_000.0 / F64(charge)).log2().ln())
+  var sum = 0.0, squares = 0.0
+  for log in logs {
+    sum += log
+    squares += log * log
+  }
+
+  // Both margins are about four standard errors.
+  expect (sum / 10_001.0).abs() < 0.002
+  expect ((squares / 10_001.0).sqrt() - 0.05).abs() < 0.0015
+}
+
+test "a letter outlasts every threshold, is corrected as it wears, and at last is refused" {
+  cells = rankcode.encode(letter)
+  capsule = Capsule.new(cells)
+
+  // At 40 years, the fullest cell holds less than the emptiest was given.
+  faded = capsule.read_after(40.0)
+  expect faded.all(charge => cells.all(written => charge < written))
+  expect rankcode.decode(faded) == rankcode.Decoded { message: letter, corrected_groups: 0 }
+
+  worn = rankcode.decode(capsule.read_after(95.0))
+  expect worn.message == letter.bytes and worn.corrected_groups > 0
+
+  expect rankcode.decode(capsule.read_after(150.0)) fails _
+}
+
+test "at no age is a wrong message returned" (message: List<u8>, seed: Int) {
+  capsule = Capsule.new(rankcode.encode(message), Leak { spread: 0.03, seed })
+  for decade in 0..=20 {
+    decoded = rankcode.decode(capsule.read_after(10.0 * F64(decade))) catch _ {
+      expect decade > 1
+      continue
+    }
+
+    expect decoded.message == message
+  }
+}

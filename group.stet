@@ -22,6 +22,7 @@ pub const size = 12
 
 const first_value_cell = 4
 const modulus = 24
+const lanes = 16  // The bytes in a vector, which has room for a group's ranks.
 
 // The check digits have 2, 3 and 4 values, so their weights of 1, 2 and 6 reach every remainder.
 const weights: [u8; size] = [0, 1, 2, 6, 3, 4, 5, 7, 8, 9, 10, 11]
@@ -43,12 +44,12 @@ pub type Reading = intact(Value) | corrected(Value) | unreadable
 type Digits = [u8; size]
 
 // Returns the charges that store a value.
-pub fn write(value: Value) -> Charges { charges_for(codeword(value)) }
+pub inline fn write(value: Value) -> Charges { charges_for(codeword(value)) }
 
 // Returns the value that's stored in the order of these charges, undoing one adjacent swap.
-pub fn read(charges: Charges) -> Reading { decode(inversions(charges)) }
+pub inline fn read(charges: Charges) -> Reading { decode(inversions(charges)) }
 
-fn decode(digits: Digits) -> Reading {
+inline fn decode(digits: Digits) -> Reading {
   // The digits can count a little past 24 bits, but those orders are never written.
   syndrome = weighted_sum(digits) % modulus
   if syndrome == 0 {
@@ -74,11 +75,11 @@ fn undo_swap(digits: Digits, syndrome: Int) -> Digits? {
   mended
 }
 
-fn codeword(value: Value) -> Digits {
-  var digits = [u8(0); size], rest: Int = value
+inline fn codeword(value: Value) -> Digits {
+  var digits = [u8(0); size], rest = u32(value)
   for cell in first_value_cell..size {
-    digits[cell] = u8(rest % (cell + 1))
-    rest /= cell + 1
+    digits[cell] = u8(rest % u32(cell + 1))
+    rest /= u32(cell + 1)
   }
 
   shortfall = (modulus - weighted_sum(digits) % modulus) % modulus
@@ -88,23 +89,27 @@ fn codeword(value: Value) -> Digits {
   digits
 }
 
-fn number_in(digits: Digits) -> Int {
+inline fn number_in(digits: Digits) -> Int {
   var number = 0
   for cell in reverse first_value_cell..size { number = number * (cell + 1) + digits[cell] }
   number
 }
 
-fn weighted_sum(digits: Digits) -> Int {
+inline fn weighted_sum(digits: Digits) -> Int {
   var sum = 0
   for cell in 0..size { sum += Int(weights[cell]) * digits[cell] }
   sum
 }
 
-// Slots each cell in above as many of the earlier ones as its digit says.
-fn charges_for(digits: Digits) -> Charges {
-  var ranks = digits
+// Slots each cell in above as many of the earlier ones as its digit says. The inner loop is one
+// vector operation, so it also runs over later cells, whose ranks are overwritten in their turn.
+inline fn charges_for(digits: Digits) -> Charges {
+  var ranks = [u8(0); lanes]
   for cell in 1..size {
-    for earlier in 0..cell { ranks[earlier] += u8(ranks[earlier] >= digits[cell]) }
+    digit = digits[cell]
+    for k in 0..lanes {
+      ranks[k] = if k == cell { digit } else { ranks[k] + u8(ranks[k] >= digit) }
+    }
   }
 
   var charges = [u16(0); size]
@@ -113,7 +118,7 @@ fn charges_for(digits: Digits) -> Charges {
 }
 
 // A tie isn't an inversion, so of two equal cells the earlier counts as the fuller.
-fn inversions(charges: Charges) -> Digits {
+inline fn inversions(charges: Charges) -> Digits {
   var digits = [u8(0); size]
   for cell in 1..size {
     for earlier in 0..cell { digits[cell] += u8(charges[earlier] < charges[cell]) }

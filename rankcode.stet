@@ -32,7 +32,7 @@ Damaged is Shown {
 }
 
 // Returns the charge to put in each cell. That's 4 cells for each byte, and 36 to 44 more.
-pub fn encode(message: [u8]) -> List<u16> {
+pub simd fn encode(message: [u8]) -> List<u16> {
   bytes = frame.wrap(message)
   var cells = List<u16>()
   cells.reserve(bytes.size / bytes_per_group * group.size)
@@ -48,7 +48,7 @@ pub fn encode(message: [u8]) -> List<u16> {
 
 // Recovers a message from a reading of each cell. Only their order within each group matters, so
 // they can be on any scale.
-pub fn decode(cells: [u16]) -> Decoded fails Damaged {
+pub simd fn decode(cells: [u16]) -> Decoded fails Damaged {
   if cells.size % group.size != 0 { fail :partial_group }
 
   var bytes = List<u8>(), corrected_groups = 0

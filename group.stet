@@ -18,6 +18,10 @@
 
 pub module
 
+must not panic
+
+part proofs/group
+
 pub const size = 12
 
 const first_value_cell = 4
@@ -42,6 +46,7 @@ pub type Value = Int where 0 <= it < 1 << 24
 pub type Reading = intact(Value) | corrected(Value) | unreadable
 
 type Digits = [u8; size]
+type Ranks = [u8; lanes]  // The emptiest cell has rank 0.
 
 // Returns the charges that store a value.
 pub inline fn write(value: Value) -> Charges { charges_for(codeword(value)) }
@@ -76,6 +81,8 @@ fn undo_swap(digits: Digits, syndrome: Int) -> Digits? {
 }
 
 inline fn codeword(value: Value) -> Digits {
+  claim is_codeword(result, value)
+
   var digits = [u8(0); size], rest = u32(value)
   for cell in first_value_cell..size {
     digits[cell] = u8(rest % u32(cell + 1))
@@ -90,39 +97,109 @@ inline fn codeword(value: Value) -> Digits {
 }
 
 inline fn number_in(digits: Digits) -> Int {
+  claim result == number_of(digits)
+
   var number = 0
   for cell in reverse first_value_cell..size { number = number * (cell + 1) + digits[cell] }
   number
 }
 
 inline fn weighted_sum(digits: Digits) -> Int {
+  claim result == sum_of(digits)
+
   var sum = 0
   for cell in 0..size { sum += Int(weights[cell]) * digits[cell] }
   sum
 }
 
-// Slots each cell in above as many of the earlier ones as its digit says. The inner loop is one
-// vector operation, so it also runs over later cells, whose ranks are overwritten in their turn.
 inline fn charges_for(digits: Digits) -> Charges {
+  require every cell in 0..size { digits[cell] <= cell }
+  claim every cell in 0..size { emptier_before(result, cell) == digits[cell] }
+  claim are_distinct(result)
+
   var ranks = [u8(0); lanes]
   for cell in 1..size {
-    digit = digits[cell]
-    for k in 0..lanes {
-      ranks[k] = if k == cell { digit } else { ranks[k] + u8(ranks[k] >= digit) }
-    }
+    invariant every k in 0..lanes { ranks[k] < cell }
+    invariant is_ranking(ranks, digits, cell)
+
+    spec before = ranks
+    ranks = slot_in(ranks, cell, digits[cell])
+    proof slotting_extends_ranking(before, ranks, digits, cell)
   }
 
   var charges = [u16(0); size]
-  for cell in 0..size { charges[cell] = levels[ranks[cell]] }
+  for cell in 0..size {
+    invariant every k in 0..cell { charges[k] == levels[ranks[k]] }
+
+    charges[cell] = levels[ranks[cell]]
+  }
+
+  proof levels_follow_ranks(ranks, digits, charges)
   charges
+}
+
+// Gives a cell a rank, and lifts the others to make room. The loop is one vector operation, so it
+// also runs over the later cells, whose ranks are overwritten in their turn.
+inline fn slot_in(ranks: Ranks, cell: Int, rank: u8) -> Ranks {
+  require every k in 0..lanes { ranks[k] < size }
+  claim every k in 0..lanes {
+    result[k] == if k == cell { rank } else if ranks[k] >= rank { ranks[k] + 1 } else { ranks[k] }
+  }
+
+  var lifted = [u8(0); lanes]
+  for k in 0..lanes {
+    lifted[k] = if k == cell { rank } else { ranks[k] + u8(ranks[k] >= rank) }
+  }
+
+  lifted
 }
 
 // A tie isn't an inversion, so of two equal cells the earlier counts as the fuller.
 inline fn inversions(charges: Charges) -> Digits {
+  claim every cell in 0..size { result[cell] == emptier_before(charges, cell) }
+
   var digits = [u8(0); size]
   for cell in 1..size {
     for earlier in 0..cell { digits[cell] += u8(charges[earlier] < charges[cell]) }
   }
 
   digits
+}
+
+// Whether cell `a` still reads lower than cell `b`, if it was written lower.
+pub spec fn keeps_order(written: Charges, readings: Charges, a: Int, b: Int) -> Bool {
+  not (0 <= a < size and 0 <= b < size) or written[a] >= written[b] or readings[a] < readings[b]
+}
+
+pub spec fn is_in_order(written: Charges, readings: Charges) -> Bool {
+  every a in 0..size {
+    every b in 0..size { keeps_order(written, readings, a, b) }
+  }
+}
+
+// Whether every pair of cells but one is still in order. That pair may be swapped, tied or neither.
+pub spec fn is_in_order_but(written: Charges, readings: Charges, first: Int, second: Int) -> Bool {
+  0 <= first < second < size and every a in 0..size {
+    every b in 0..size {
+      (min(a, b) == first and max(a, b) == second) or keeps_order(written, readings, a, b)
+    }
+  }
+}
+
+// Any draining that keeps the cells in order leaves the value as it was written.
+pub proof fn draining_keeps_the_value(value: Value, readings: Charges) {
+  require is_in_order(write(value), readings)
+  claim read(readings) == :intact(value)
+
+  every_digit_is_kept(write(value), readings)
+  codeword_decodes(inversions(readings), value)
+}
+
+// One swap or tie is always corrected, however much the cells have drained as well.
+pub proof fn one_swap_is_corrected(value: Value, readings: Charges, first: Int, second: Int) {
+  require is_in_order_but(write(value), readings, first, second)
+  claim read(readings) == :intact(value) or read(readings) == :corrected(value)
+
+  one_digit_may_move(write(value), readings, first, second)
+  near_codeword_decodes(codeword(value), value, inversions(readings), second)
 }

@@ -16,6 +16,8 @@ const checksum_size = 8
 const trailer_size = 1 + checksum_size
 
 pub fn wrap(message: [u8]) -> List<u8> {
+  claim result.size % bytes_per_group == 0 and holds(result, message)
+
   padding = (-message.size).floor_mod(bytes_per_group)
   var frame = List<u8>()
   frame.reserve(message.size + padding + trailer_size)
@@ -28,6 +30,9 @@ pub fn wrap(message: [u8]) -> List<u8> {
 
 // Returns the size of the message at the start of a frame, or none if the frame is damaged.
 pub fn message_size(frame: [u8]) -> Size? {
+  claim (result is not none) == is_sound(frame)
+  claim if result is some(size) { size <= frame.size and holds(frame, frame[..size]) }
+
   if frame.size < trailer_size { return none }
   checksum_at = frame.size - checksum_size
   if frame.load_le64(checksum_at) != crc.crc64(0, frame[..checksum_at]) { return none }
@@ -35,4 +40,16 @@ pub fn message_size(frame: [u8]) -> Size? {
   padding = frame[checksum_at - 1]
   if padding >= bytes_per_group { return none }
   Size.of(frame.size - trailer_size - padding)
+}
+
+// Whether a frame matches its checksum, and has a possible amount of padding.
+pub spec fn is_sound(frame: [u8]) -> Bool {
+  frame.size >= 9
+    and frame[frame.size - 8..] == crc.crc64_of(0, frame[..frame.size - 8]).le_bytes()
+    and frame[frame.size - 9] <= min(2, frame.size - 9)
+}
+
+// Whether a frame is sound, and this is its message.
+pub spec fn holds(frame: [u8], message: [u8]) -> Bool {
+  is_sound(frame) and message == frame[..frame.size - 9 - frame[frame.size - 9]]
 }

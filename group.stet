@@ -186,6 +186,12 @@ pub spec fn is_in_order_but(written: Charges, readings: Charges, first: Int, sec
   }
 }
 
+pub spec fn has_one_swap_at_most(written: Charges, readings: Charges) -> Bool {
+  any first in 0..size {
+    any second in 0..size { is_in_order_but(written, readings, first, second) }
+  }
+}
+
 // Any draining that keeps the cells in order leaves the value as it was written.
 pub proof fn draining_keeps_the_value(value: Value, readings: Charges) {
   require is_in_order(write(value), readings)
@@ -196,10 +202,18 @@ pub proof fn draining_keeps_the_value(value: Value, readings: Charges) {
 }
 
 // One swap or tie is always corrected, however much the cells have drained as well.
-pub proof fn one_swap_is_corrected(value: Value, readings: Charges, first: Int, second: Int) {
-  require is_in_order_but(write(value), readings, first, second)
+pub proof fn one_swap_is_corrected(value: Value, readings: Charges) {
+  require has_one_swap_at_most(write(value), readings)
   claim read(readings) == :intact(value) or read(readings) == :corrected(value)
 
-  one_digit_may_move(write(value), readings, first, second)
-  near_codeword_decodes(codeword(value), value, inversions(readings), second)
+  prove every first in 0..size {
+    every second in 0..size {
+      if is_in_order_but(write(value), readings, first, second) {
+        read(readings) == :intact(value) or read(readings) == :corrected(value)
+      }
+    }
+  } by {
+    one_digit_may_move(write(value), readings, first, second)
+    near_codeword_decodes(codeword(value), value, inversions(readings), second)
+  }
 }

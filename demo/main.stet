@@ -1,0 +1,71 @@
+// Buries a message in a simulated capsule, and tries to read it back as the decades pass.
+import cli
+import io
+import rankcode
+import rankcode/capsule { Capsule, HalfLife, Leak, Spread }
+import rankcode/group
+
+const letter = "To whoever opens this: we planted the pear tree by the gate, so the fruit is yours. We hope that the bees are well, that the river is clean, and that you still write letters."
+
+// Buries a message in a simulated capsule, and reads it back every ten years.
+data Options {
+  file: cli.File?,             // the message, in place of a short letter
+  half_life: HalfLife = 10.0,  // the years in which a typical cell loses half of its charge
+  spread: Spread = 0.01,       // how much the cells' rates differ
+  seed: Int = 0,               // chooses the cells' rates
+  decades: u16 = 13,           // how long to go on
+}
+
+Options is cli.Cli { file as "FILE" }
+
+// How many groups the code put right, and how many had more damage than it could.
+data Wear { corrected: Size = 0, lost: Size = 0 }
+
+fn main() -> u8 {
+  options = cli.read<Options>("demo") catch e { return cli.report(e) }
+  message = if options.file is some(file) { io.read(file.path()) } else { copy letter.bytes }
+
+  written = rankcode.encode(message)
+  leak = Leak { half_life: options.half_life, spread: options.spread, seed: options.seed }
+  capsule = Capsule.new(written, leak)
+  Console.print(
+    "{message.size.with_commas()} bytes in {(written.size / group.size).with_commas()} groups of {group.size} cells\n"
+  )
+
+  print_row("year", "fullest", "corrected", "lost", "message")
+  for year in 0..=10 * Int(options.decades) by 10 {
+    readings = capsule.read_after(F64(year))
+    fullest = readings.max() else panic("even an empty message has cells")
+    wear = measure_wear(written, readings)
+    print_row("{year}", "{fullest}", "{wear.corrected}", "{wear.lost}", outcome(message, readings))
+  }
+
+  0
+}
+
+fn outcome(message: [u8], readings: [u16]) -> Text {
+  decoded = rankcode.decode(readings) catch e { return "refused: {e}" }
+  if decoded.message == message { "recovered" } else { "WRONG, but it matched its checksum" }
+}
+
+// An experiment knows what was written, so unlike a real reader it can count the miscorrections.
+fn measure_wear(written: [u16], readings: [u16]) -> Wear {
+  var wear = Wear {}
+  for index in 0..written.size / group.size {
+    :intact(original) =
+      group.read(rankcode.group_at(written, index)) else panic("it's newly written")
+    match group.read(rankcode.group_at(readings, index)) {
+      :intact(value) if value == original => {}
+      :corrected(value) if value == original => wear.corrected += 1
+      else => wear.lost += 1
+    }
+  }
+
+  wear
+}
+
+fn print_row(year: Str, fullest: Str, corrected: Str, lost: Str, message: Str) {
+  Console.print(
+    "{year.pad_start(4)} {fullest.pad_start(8)} {corrected.pad_start(10)} {lost.pad_start(7)}  {message}"
+  )
+}

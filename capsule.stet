@@ -34,6 +34,8 @@ pub fn Capsule.read_after(self, years: Years) -> List<u16> {
 }
 
 simd fn draw_rates(count: Size, leak: Leak) -> List<F32> {
+  claim result.size == count
+
   var rng = random.new(leak.seed), rates = List.filled(count, F32(0))
   for cell in 0..count by 2 {
     (first, second) = rng.normal32_pair()

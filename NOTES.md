@@ -11,3 +11,7 @@
 4. No readings, however damaged, crash the decoder.
 5. A simulated cell never gains charge, and the same seed always gives the same capsule.
 6. A megabyte is encoded, aged and decoded within seconds.
+
+## Other rules
+- A capsule's rates depend on the seed and on each cell's position, and not on the message.
+- The padding's bytes are covered by the checksum, but a reader doesn't otherwise ask that they're zero.

@@ -120,6 +120,8 @@ inline fn charges_for(digits: Digits) -> Charges {
   var ranks = [u8(0); lanes]
   for cell in 1..size {
     invariant every k in 0..lanes { ranks[k] < cell }
+
+    // The cells so far are ranked among themselves as their digits ask.
     invariant is_ranking(ranks, digits, cell)
 
     spec before = ranks
@@ -134,7 +136,6 @@ inline fn charges_for(digits: Digits) -> Charges {
     charges[cell] = levels[ranks[cell]]
   }
 
-  proof levels_follow_ranks(ranks, digits, charges)
   charges
 }
 

@@ -40,6 +40,8 @@ pub simd fn encode(message: [u8]) -> List<u16> {
   cells.reserve(bytes.size / bytes_per_group * group.size)
   for index in 0..bytes.size / bytes_per_group {
     invariant cells.size == index * group.size
+
+    // Each group so far stores its own three bytes.
     invariant every done in 0..index { group_at(cells, done) == group.write(value_at(bytes, done)) }
 
     cells.extend(group.write(value_at(bytes, index)))

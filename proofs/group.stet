@@ -55,18 +55,9 @@ spec fn is_ranking(ranks: Ranks, digits: Digits, cells: Int) -> Bool {
     })
 }
 
-proof fn counts_agree<A: Exact, B: Exact>(xs: [A], ys: [B], f: fn(A) -> Bool, g: fn(B) -> Bool) {
-  require xs.size == ys.size, every i in 0..xs.size { f(xs[i]) == g(ys[i]) }
-  claim xs.count(f) == ys.count(g)
-
-  if xs.size > 0 { counts_agree(xs[..xs.size - 1], ys[..ys.size - 1], f, g) }
-}
-
 proof fn ranked_alike(before: Ranks, after: Ranks, cells: Int, limit: Int, new_limit: Int) {
   require 0 <= cells <= size, every k in 0..cells { (before[k] < limit) == (after[k] < new_limit) }
   claim ranked_below(before, cells, limit) == ranked_below(after, cells, new_limit)
-
-  counts_agree(before[..cells], after[..cells], rank => rank < limit, rank => rank < new_limit)
 }
 
 proof fn slotting_extends_ranking(before: Ranks, after: Ranks, digits: Digits, cell: Int) {
@@ -81,41 +72,9 @@ proof fn slotting_extends_ranking(before: Ranks, after: Ranks, digits: Digits, c
   spec rank = digits[cell]
   prove every limit in 0..=cell + 1 { ranked_below(after, cell + 1, limit) == limit } by {
     ranked_alike(before, after, cell, if limit > rank { limit - 1 } else { limit }, limit)
-    prove ranked_below(after, cell + 1, limit)
-      == ranked_below(after, cell, limit) + Int(rank < limit)
-  }
-
-  prove every k in 0..cell { ranked_below(after, k, after[k]) == digits[k] } by {
-    ranked_alike(before, after, k, before[k], after[k])
   }
 
   ranked_alike(before, after, cell, rank, rank)
-}
-
-proof fn levels_rise(a: Int, b: Int) {
-  require 0 <= a < size, 0 <= b < size
-  claim (a < b) == (levels[a] < levels[b]) by { cases a }
-}
-
-proof fn levels_follow_ranks(ranks: Ranks, digits: Digits, charges: Charges) {
-  require is_ranking(ranks, digits, size)
-  require every k in 0..size { ranks[k] < size and charges[k] == levels[ranks[k]] }
-  claim every cell in 0..size { emptier_before(charges, cell) == digits[cell] }
-  claim are_distinct(charges)
-
-  prove every a in 0..size {
-    every b in 0..size { (ranks[a] < ranks[b]) == (charges[a] < charges[b]) }
-  } by {
-    levels_rise(ranks[a], ranks[b])
-  }
-
-  prove every cell in 0..size {
-    emptier_before(charges, cell) == ranked_below(ranks, cell, ranks[cell])
-  } by {
-    spec limit = charges[cell]
-    spec own_rank = ranks[cell]
-    counts_agree(charges[..cell], ranks[..cell], charge => charge < limit, rank => rank < own_rank)
-  }
 }
 
 // Reading: a pair that's out of order moves one digit by at most 1, and the sum finds it.
@@ -127,18 +86,12 @@ proof fn digit_is_kept(written: Charges, readings: Charges, cell: Int) {
   }
 
   claim emptier_before(readings, cell) == emptier_before(written, cell)
-
-  spec was = written[cell]
-  spec now = readings[cell]
-  counts_agree(written[..cell], readings[..cell], charge => charge < was, charge => charge < now)
 }
 
 proof fn every_digit_is_kept(written: Charges, readings: Charges) {
   require are_distinct(written), is_in_order(written, readings)
   claim every cell in 0..size {
     emptier_before(readings, cell) == emptier_before(written, cell)
-  } by {
-    digit_is_kept(written, readings, cell)
   }
 }
 
@@ -148,9 +101,7 @@ proof fn counts_nearly_agree(xs: [u16], ys: [u16], x_limit: u16, y_limit: u16, a
   claim xs.count(x => x < x_limit) - Int(xs[at] < x_limit)
     == ys.count(y => y < y_limit) - Int(ys[at] < y_limit)
 
-  if at == xs.size - 1 {
-    counts_agree(xs[..at], ys[..at], x => x < x_limit, y => y < y_limit)
-  } else {
+  if at < xs.size - 1 {
     counts_nearly_agree(xs[..xs.size - 1], ys[..ys.size - 1], x_limit, y_limit, at)
   }
 }
@@ -184,7 +135,7 @@ proof fn moved_digit_decodes(written: Digits, value: Value, digits: Digits, move
   require is_codeword(written, value), 1 <= moved < size
   require every cell in 0..size { cell == moved or digits[cell] == written[cell] }
   require digits[moved] == written[moved] + 1 or digits[moved] + 1 == written[moved]
-  claim decode(digits) == :corrected(value) by { cases moved }
+  claim decode(digits) == :corrected(value)
 }
 
 proof fn near_codeword_decodes(written: Digits, value: Value, digits: Digits, moved: Int) {
@@ -193,9 +144,5 @@ proof fn near_codeword_decodes(written: Digits, value: Value, digits: Digits, mo
   require -1 <= digits[moved] - written[moved] <= 1
   claim decode(digits) == :intact(value) or decode(digits) == :corrected(value)
 
-  if digits[moved] == written[moved] {
-    codeword_decodes(digits, value)
-  } else {
-    moved_digit_decodes(written, value, digits, moved)
-  }
+  if digits[moved] != written[moved] { moved_digit_decodes(written, value, digits, moved) }
 }

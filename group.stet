@@ -25,11 +25,11 @@ part proofs/group
 pub const size = 12
 
 const first_value_cell = 4
-const modulus = 24
+internal const modulus = 24
 const lanes = 16  // The bytes in a vector, which has room for a group's ranks.
 
 // The check digits have 2, 3 and 4 values, so their weights of 1, 2 and 6 reach every remainder.
-const weights: [u8; size] = [0, 1, 2, 6, 3, 4, 5, 7, 8, 9, 10, 11]
+internal const weights: [u8; size] = [0, 1, 2, 6, 3, 4, 5, 7, 8, 9, 10, 11]
 const cell_of_weight: [u8; size] = [0, 1, 2, 4, 5, 6, 3, 7, 8, 9, 10, 11]
 
 // The charges that are written, from the emptiest to the fullest. A leak takes a fraction of a

@@ -8,6 +8,12 @@
 
 pub module
 
+part plain
+
+import hint
+import masks
+import cpu/simd512
+import ./block
 import ./frame { bytes_per_group }
 import ./group
 
@@ -52,37 +58,53 @@ pub simd fn encode(message: [u8]) -> List<u16> {
 
 // Recovers a message from a reading of each cell. Only their order within each group matters, so
 // they can be on any scale.
-pub simd fn decode(cells: [u16]) -> Decoded fails Damaged {
-  claim never panics
-  claim succeeds == (is_readable(cells) and frame.is_sound(bytes_in(cells)))
-
-  // A message is only returned if it matches the checksum that was read with it.
-  claim if succeeds { frame.holds(bytes_in(cells), result.message) }
+pub fn decode(cells: [u16]) -> Decoded fails Damaged {
+  tested claim same as plain_decode
+  tested claim never panics
 
   if cells.size % group.size != 0 { fail :partial_group }
 
-  var bytes = List<u8>(), corrected_groups = 0
-  bytes.reserve(cells.size / group.size * bytes_per_group)
-  for index in 0..cells.size / group.size {
-    invariant bytes.size == index * bytes_per_group and 0 <= corrected_groups <= index
-    invariant every done in 0..index { group.read(group_at(cells, done)) is not :unreadable }
-    invariant every at in 0..bytes.size { bytes[at] == byte_in(cells, at) }
-
-    value = match group.read(group_at(cells, index)) {
-      :intact(value) => value
-      :corrected(value) => {
-        corrected_groups += 1
-        value
-      }
-      :unreadable => fail :unreadable_group(index)
-    }
-
-    bytes.extend([u8(value % 256), u8(value / 256 % 256), u8(value / 65_536)])
-  }
-
-  prove bytes == bytes_in(cells)
+  var bytes = List.filled(cells.size / group.size * bytes_per_group, u8(0))
+  corrected_groups = read_groups(cells, 0, edit bytes)
   bytes.truncate(frame.message_size(bytes) else fail :bad_checksum)
   Decoded { message: bytes, corrected_groups }
+}
+
+// Fills `bytes` from the groups that start at `first`, and returns how many were corrected.
+simd fn read_groups(cells: [u16], first: Size, edit bytes: [u8]) -> Size fails Damaged {
+  simd512.enable()
+
+  var corrected = 0
+  blocks = bytes.size / block.bytes
+  run = cells[first * group.size..][..blocks * block.cells]
+  for at in 0..blocks {
+    var worn = u64(block.read(run.chunk(at, block.cells), edit bytes.chunk(at, block.bytes)))
+    while worn != 0 {
+      index = at * block.groups + masks.first_set_bit(worn)
+      corrected += read_group(cells, first + index, edit bytes.chunk(index, bytes_per_group))
+      worn = masks.clear_first_set_bit(worn)
+    }
+  }
+
+  for index in blocks * block.groups..bytes.size / bytes_per_group {
+    corrected += read_group(cells, first + index, edit bytes.chunk(index, bytes_per_group))
+  }
+
+  corrected
+}
+
+// Returns 1 if the group had to be corrected, and otherwise 0.
+fn read_group(cells: [u16], index: Size, edit bytes: [u8]) -> Size fails Damaged {
+  hint.no_inline()
+
+  (value, corrected) = match group.read(group_at(cells, index)) {
+    :intact(value) => (value, 0)
+    :corrected(value) => (value, 1)
+    :unreadable => fail :unreadable_group(index)
+  }
+
+  bytes.copy_from([u8(value % 256), u8(value / 256 % 256), u8(value / 65_536)])
+  corrected
 }
 
 // Returns the cells of one group, counting from 0.
@@ -100,65 +122,4 @@ inline fn value_at(bytes: [u8], index: Size) -> group.Value {
 
   at = index * bytes_per_group
   Int(bytes[at]) + Int(bytes[at + 1]) * 256 + Int(bytes[at + 2]) * 65_536
-}
-
-// Whether these are the cells that are written for a frame's bytes. Here and below, 2^48 is the
-// most items that a list can have.
-spec fn stores(cells: [u16], bytes: [u8]) -> Bool {
-  cells.size <= 1 << 48
-    and bytes.size <= 1 << 48
-    and cells.size == bytes.size / 3 * 12
-    and every index in 0..bytes.size / 3 {
-      group_at(cells, index) == group.write(value_at(bytes, index))
-    }
-}
-
-spec fn is_readable(cells: [u16]) -> Bool {
-  cells.size <= 1 << 48
-    and cells.size % 12 == 0
-    and every index in 0..cells.size / 12 { group.read(group_at(cells, index)) is not :unreadable }
-}
-
-// It's 0 for a group that can't be read.
-spec fn value_in(cells: [u16], index: Int) -> Int {
-  if cells.size > 1 << 48 or index < 0 or index >= cells.size / 12 { return 0 }
-  match group.read(group_at(cells, index)) {
-    :intact(value) | :corrected(value) => value
-    :unreadable => 0
-  }
-}
-
-spec fn byte_in(cells: [u16], at: Int) -> u8 {
-  value = value_in(cells, at / 3)
-  u8.wrap(if at % 3 == 0 { value } else if at % 3 == 1 { value / 256 } else { value / 65_536 })
-}
-
-// The frame that readable cells spell, once each group has been corrected.
-spec fn bytes_in(cells: [u16]) -> [u8] {
-  range_list(0, cells.size / 12 * 3).map(at => byte_in(cells, at))
-}
-
-// The whole promise: if at most one pair of cells in each group is swapped or tied, then however
-// far they've drained, decoding succeeds and gives the message that was written.
-pub proof fn message_survives(message: [u8], readings: [u16]) {
-  require readings.size == encode(message).size
-  require every index in 0..readings.size / group.size {
-    group.has_one_swap_at_most(group_at(encode(message), index), group_at(readings, index))
-  }
-
-  claim decode(readings).message == message
-
-  spec bytes = frame.wrap(message)
-  prove every index in 0..readings.size / 12 {
-    group.read(group_at(readings, index)) is not :unreadable
-      and value_in(readings, index) == value_at(bytes, index)
-  } by {
-    group.one_swap_is_corrected(value_at(bytes, index), group_at(readings, index))
-  }
-
-  prove every at in 0..bytes.size { byte_in(readings, at) == bytes[at] } by {
-    prove value_in(readings, at / 3) == value_at(bytes, at / 3)
-  }
-
-  prove bytes_in(readings) == bytes
 }

@@ -106,3 +106,28 @@ test "a failure says what's wrong" {
   expect "{Damaged.unreadable_group(7)}" == "group 7 has more damage than one swap"
   expect "{Damaged.bad_checksum}" == "the message doesn't match its checksum"
 }
+
+// Generated messages seldom fill a block, so this draws sizes that fill several.
+test "a long, worn message decodes as it does one group at a time" (seed: Int) {
+  var rng = random.new(seed)
+  var cells = encode(rng.bytes(rng.below(500)))
+  groups = cells.size / 12
+  for _ in 0..rng.below(30) {
+    swap_neighbours(edit cells, rng.below(groups), rng.below(11))
+  }
+
+  expect_same_decoding(cells)
+}
+
+fn expect_same_decoding(cells: [u16]) {
+  plain = plain_decode(cells) catch e {
+    _ = decode(cells) catch found {
+      expect found == e
+      return
+    }
+
+    panic("it should have failed, since {e}")
+  }
+
+  expect decode(cells) == plain
+}

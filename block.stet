@@ -1,0 +1,117 @@
+// The code of group.stet, for 32 groups at once.
+//
+// A *row* is a vector with a lane for each group. The cells are first shuffled so that row c has
+// cell c of every group, and then each step of the code is one operation on whole rows.
+
+import masks
+import ./frame { bytes_per_group }
+import ./group { modulus, weights }
+
+pub const groups = 32
+pub const cells = groups * group.size
+pub const bytes = groups * bytes_per_group
+
+type Row = [u16; groups]
+type Rows = [Row; group.size]
+type Digit = u16 where it < group.size
+type Digits = [[Digit; groups]; group.size]
+
+const no_rows: Rows = [[0; groups]; group.size]
+
+// A value's first four digits and its last four each fit a lane: it's `low + high_place * high`.
+const high_place = 5 * 6 * 7 * 8
+
+// Writes the bytes of each group that's intact, and returns a mask of the others. Their bytes mean
+// nothing, and are left for `group.read` to work out.
+pub inline fn read(charges: [u16], edit out: [u8]) -> u32 {
+  require charges.size == cells, out.size == bytes
+
+  digits = inversions(rows_of(charges))
+  sums = weighted_sums(digits)
+
+  var values = [u32(0); groups]
+  for k in 0..groups {
+    low = digits[4][k] + 5 * (digits[5][k] + 6 * (digits[6][k] + 7 * digits[7][k]))
+    high = digits[8][k] + 9 * (digits[9][k] + 10 * (digits[10][k] + 11 * digits[11][k]))
+    values[k] = u32(low) + high_place * u32(high)
+  }
+
+  for k in 0..groups {
+    out[3 * k] = u8(values[k] & 255)
+    out[3 * k + 1] = u8((values[k] >> 8) & 255)
+    out[3 * k + 2] = u8((values[k] >> 16) & 255)
+  }
+
+  masks.bitmask_x32(k => sums[k] % modulus != 0) | masks.bitmask_x32(k => values[k] >= 1 << 24)
+}
+
+inline fn inversions(charges: Rows) -> Digits {
+  var digits: Digits = [[0; groups]; group.size]
+  for cell in 1..group.size {
+    var counts = [u16(0); groups]
+    for earlier in 0..cell {
+      invariant every k in 0..groups { counts[k] <= earlier }
+
+      for k in 0..groups { counts[k] += u16(charges[earlier][k] < charges[cell][k]) }
+    }
+
+    for k in 0..groups { digits[cell][k] = counts[k] }
+  }
+
+  digits
+}
+
+inline fn weighted_sums(digits: Digits) -> Row {
+  var sums = [u16(0); groups]
+  for cell in 1..group.size {
+    for k in 0..groups { sums[k] += u16(weights[cell]) * digits[cell][k] }
+  }
+
+  sums
+}
+
+// Deals the cells out to 12 rows, by dealing them into two piles, then two and then three. That
+// takes a third of the time of picking out every twelfth cell.
+inline fn rows_of(charges: [u16]) -> Rows {
+  require charges.size == cells
+
+  var rows = no_rows
+  for r in 0..group.size {
+    for k in 0..groups { rows[r][k] = charges[r * groups + k] }
+  }
+
+  deal_three(deal_two(deal_two(rows)))
+}
+
+inline fn deal_two(rows: Rows) -> Rows {
+  var piles = no_rows
+  for r in 0..6 {
+    for pile in 0..2 {
+      for k in 0..groups { piles[6 * pile + r][k] = item(rows, 2 * r, 2 * k + pile) }
+    }
+  }
+
+  piles
+}
+
+inline fn deal_three(rows: Rows) -> Rows {
+  var piles = no_rows
+  for r in 0..4 {
+    for pile in 0..3 {
+      for k in 0..groups { piles[4 * pile + r][k] = item(rows, 3 * r, 3 * k + pile) }
+    }
+  }
+
+  piles
+}
+
+// Counts `at` lanes from the start of a row, through the next two if need be.
+inline fn item(rows: Rows, row: Int, at: Int) -> u16 {
+  if at < groups {
+    rows[row][at]
+  } else if at < 2 * groups {
+    rows[row + 1][at - groups]
+  } else {
+    rows[row + 2][at - 2 * groups]
+  }
+}

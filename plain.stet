@@ -1,0 +1,98 @@
+// The plain versions, which take one group at a time. They say what the fast ones have to do, and
+// no program runs them.
+
+part of rankcode
+
+fn plain_decode(cells: [u16]) -> Decoded fails Damaged {
+  claim never panics
+  claim succeeds == (is_readable(cells) and frame.is_sound(bytes_in(cells)))
+
+  // A message is only returned if it matches the checksum that was read with it.
+  claim if succeeds { frame.holds(bytes_in(cells), result.message) }
+
+  if cells.size % group.size != 0 { fail :partial_group }
+
+  var bytes = List<u8>(), corrected_groups = 0
+  bytes.reserve(cells.size / group.size * bytes_per_group)
+  for index in 0..cells.size / group.size {
+    invariant bytes.size == index * bytes_per_group and 0 <= corrected_groups <= index
+    invariant every done in 0..index { group.read(group_at(cells, done)) is not :unreadable }
+    invariant every at in 0..bytes.size { bytes[at] == byte_in(cells, at) }
+
+    value = match group.read(group_at(cells, index)) {
+      :intact(value) => value
+      :corrected(value) => {
+        corrected_groups += 1
+        value
+      }
+      :unreadable => fail :unreadable_group(index)
+    }
+
+    bytes.extend([u8(value % 256), u8(value / 256 % 256), u8(value / 65_536)])
+  }
+
+  prove bytes == bytes_in(cells)
+  bytes.truncate(frame.message_size(bytes) else fail :bad_checksum)
+  Decoded { message: bytes, corrected_groups }
+}
+
+// Whether these are the cells that are written for a frame's bytes. Here and below, 2^48 is the
+// most items that a list can have.
+spec fn stores(cells: [u16], bytes: [u8]) -> Bool {
+  cells.size <= 1 << 48
+    and bytes.size <= 1 << 48
+    and cells.size == bytes.size / 3 * 12
+    and every index in 0..bytes.size / 3 {
+      group_at(cells, index) == group.write(value_at(bytes, index))
+    }
+}
+
+spec fn is_readable(cells: [u16]) -> Bool {
+  cells.size <= 1 << 48
+    and cells.size % 12 == 0
+    and every index in 0..cells.size / 12 { group.read(group_at(cells, index)) is not :unreadable }
+}
+
+// It's 0 for a group that can't be read.
+spec fn value_in(cells: [u16], index: Int) -> Int {
+  if cells.size > 1 << 48 or index < 0 or index >= cells.size / 12 { return 0 }
+  match group.read(group_at(cells, index)) {
+    :intact(value) | :corrected(value) => value
+    :unreadable => 0
+  }
+}
+
+spec fn byte_in(cells: [u16], at: Int) -> u8 {
+  value = value_in(cells, at / 3)
+  u8.wrap(if at % 3 == 0 { value } else if at % 3 == 1 { value / 256 } else { value / 65_536 })
+}
+
+// The frame that readable cells spell, once each group has been corrected.
+spec fn bytes_in(cells: [u16]) -> [u8] {
+  range_list(0, cells.size / 12 * 3).map(at => byte_in(cells, at))
+}
+
+// The whole promise: if at most one pair of cells in each group is swapped or tied, then however
+// far they've drained, decoding succeeds and gives the message that was written.
+pub proof fn message_survives(message: [u8], readings: [u16]) {
+  require readings.size == encode(message).size
+  require every index in 0..readings.size / group.size {
+    group.has_one_swap_at_most(group_at(encode(message), index), group_at(readings, index))
+  }
+
+  claim plain_decode(readings).message == message
+
+  spec bytes = frame.wrap(message)
+  prove every index in 0..readings.size / 12 {
+    group.read(group_at(readings, index)) is not :unreadable
+      and value_in(readings, index) == value_at(bytes, index)
+  } by {
+    group.one_swap_is_corrected(value_at(bytes, index), group_at(readings, index))
+  }
+
+  prove every at in 0..bytes.size { byte_in(readings, at) == bytes[at] } by {
+    prove value_in(readings, at / 3) == value_at(bytes, at / 3)
+  }
+
+  prove bytes_in(readings) == bytes
+}

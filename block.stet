@@ -5,7 +5,7 @@
 
 import masks
 import ./frame { bytes_per_group }
-import ./group { modulus, weights }
+import ./group { levels, modulus, weights }
 
 pub const groups = 32
 pub const cells = groups * group.size
@@ -20,6 +20,22 @@ const no_rows: Rows = [[0; groups]; group.size]
 
 // A value's first four digits and its last four each fit a lane: it's `low + high_place * high`.
 const high_place = 5 * 6 * 7 * 8
+
+// Writes the charges that store a block's bytes.
+pub inline fn write(message: [u8], edit out: [u16]) {
+  require message.size == bytes, out.size == cells
+
+  ranks = ranks_for(codewords(message))
+  var charges = no_rows
+  for cell in 0..group.size {
+    for k in 0..groups { charges[cell][k] = levels[ranks[cell][k]] }
+  }
+
+  in_order = merge_two(merge_two(merge_three(charges)))
+  for r in 0..group.size {
+    for k in 0..groups { out[r * groups + k] = in_order[r][k] }
+  }
+}
 
 // Writes the bytes of each group that's intact, and returns a mask of the others. Their bytes mean
 // nothing, and are left for `group.read` to work out.
@@ -43,6 +59,53 @@ pub inline fn read(charges: [u16], edit out: [u8]) -> u32 {
   }
 
   masks.bitmask_x32(k => sums[k] % modulus != 0) | masks.bitmask_x32(k => values[k] >= 1 << 24)
+}
+
+inline fn codewords(message: [u8]) -> Digits {
+  require message.size == bytes
+
+  var digits: Digits = [[0; groups]; group.size]
+  for k in 0..groups {
+    value = u32(message[3 * k]) | (u32(message[3 * k + 1]) << 8) | (u32(message[3 * k + 2]) << 16)
+    (low, high) = (u16(value % high_place), u16(value / high_place))
+    digits[4][k] = low % 5
+    digits[5][k] = low / 5 % 6
+    digits[6][k] = low / 5 / 6 % 7
+    digits[7][k] = low / 5 / 6 / 7
+    digits[8][k] = high % 9
+    digits[9][k] = high / 9 % 10
+    digits[10][k] = high / 9 / 10 % 11
+    digits[11][k] = high / 9 / 10 / 11
+  }
+
+  sums = weighted_sums(digits)
+  for k in 0..groups {
+    shortfall = (modulus - sums[k] % modulus) % modulus
+    digits[1][k] = shortfall % 2
+    digits[2][k] = shortfall / 2 % 3
+    digits[3][k] = shortfall / 2 / 3
+  }
+
+  digits
+}
+
+// A cell's digit is its rank among the cells so far. Each later cell that comes in at or below it
+// then lifts it by one.
+inline fn ranks_for(digits: Digits) -> Digits {
+  var ranks: Digits = [[0; groups]; group.size]
+  for cell in 0..group.size {
+    var rank = [u16(0); groups]
+    for k in 0..groups { rank[k] = digits[cell][k] }
+    for later in cell + 1..group.size {
+      invariant every k in 0..groups { rank[k] < later }
+
+      for k in 0..groups { rank[k] += u16(rank[k] >= digits[later][k]) }
+    }
+
+    for k in 0..groups { ranks[cell][k] = rank[k] }
+  }
+
+  ranks
 }
 
 inline fn inversions(charges: Rows) -> Digits {
@@ -103,6 +166,37 @@ inline fn deal_three(rows: Rows) -> Rows {
   }
 
   piles
+}
+
+// These two undo the deals.
+inline fn merge_two(piles: Rows) -> Rows {
+  var rows = no_rows
+  for r in 0..group.size {
+    for k in 0..groups {
+      at = r % 2 * groups + k
+      rows[r][k] = if at % 2 == 0 { piles[r / 2][at / 2] } else { piles[6 + r / 2][at / 2] }
+    }
+  }
+
+  rows
+}
+
+inline fn merge_three(piles: Rows) -> Rows {
+  var rows = no_rows
+  for r in 0..group.size {
+    for k in 0..groups {
+      at = r % 3 * groups + k
+      rows[r][k] = if at % 3 == 0 {
+        piles[r / 3][at / 3]
+      } else if at % 3 == 1 {
+        piles[4 + r / 3][at / 3]
+      } else {
+        piles[8 + r / 3][at / 3]
+      }
+    }
+  }
+
+  rows
 }
 
 // Counts `at` lanes from the start of a row, through the next two if need be.

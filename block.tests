@@ -22,6 +22,12 @@ test "a block reads what was written in each lane" (values: [group.Value; groups
   expect expect_same_reading(values.flat_map(value => copy group.write(value)[..])) == groups
 }
 
+test "a block is written as it is one group at a time" (values: [group.Value; groups]) {
+  var charges = [u16(0); cells]
+  write(values.flat_map(value => copy u32(value).le_bytes()[..3]), edit charges)
+  for k, value in values { expect charges.chunk(k, 12) == group.write(value) }
+}
+
 // One order in 24 has a sum of 0, and one in six of those counts past 24 bits.
 test "any charges read as they do one group at a time" (seed: Int) {
   var rng = random.new(seed)

@@ -28,6 +28,21 @@ pub fn wrap(message: [u8]) -> List<u8> {
   frame
 }
 
+// Returns a message's frame without its first `start` bytes, which are the message's own.
+pub fn ending(message: [u8], start: Size) -> List<u8> {
+  require start <= message.size
+  tested claim result == wrap(message)[start..]
+
+  padding = (-message.size).floor_mod(bytes_per_group)
+  var rest = List<u8>()
+  rest.reserve(message.size - start + padding + trailer_size)
+  rest.extend(message[start..])
+  rest.grow_by(padding, 0)
+  rest.push(u8(padding))
+  rest.put_le64(crc.crc64(crc.crc64(0, message[..start]), rest))
+  rest
+}
+
 // Returns the size of the message at the start of a frame, or none if the frame is damaged.
 pub fn message_size(frame: [u8]) -> Size? {
   claim (result is not none) == is_sound(frame)

@@ -33,3 +33,7 @@ test "impossible padding is refused, even under a right checksum" {
   expect message_size(with_checksum([1])) is none
   expect message_size(with_checksum([0, 0, 0, 3])) is none
 }
+
+test "a frame can be started anywhere in its message" (message: List<u8>) {
+  for start in 0..=message.size { expect ending(message, start) == wrap(message)[start..] }
+}

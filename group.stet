@@ -34,7 +34,7 @@ const cell_of_weight: [u8; size] = [0, 1, 2, 4, 5, 6, 3, 7, 8, 9, 10, 11]
 
 // The charges that are written, from the emptiest to the fullest. A leak takes a fraction of a
 // charge, so each is a quarter more than the last, which makes all neighbours equally slow to swap.
-const levels: [u16; size] = [
+internal const levels: [u16; size] = [
   5154, 6442, 8053, 10_066, 12_583, 15_729, 19_661, 24_576, 30_720, 38_400, 48_000, 60_000,
 ]
 

@@ -3,6 +3,24 @@
 
 part of rankcode
 
+fn plain_encode(message: [u8]) -> List<u16> {
+  claim frame.wrap(message) returns _ and stores(result, frame.wrap(message))
+
+  bytes = frame.wrap(message)
+  var cells = List<u16>()
+  cells.reserve(bytes.size / bytes_per_group * group.size)
+  for index in 0..bytes.size / bytes_per_group {
+    invariant cells.size == index * group.size
+
+    // Each group so far stores its own three bytes.
+    invariant every done in 0..index { group_at(cells, done) == group.write(value_at(bytes, done)) }
+
+    cells.extend(group.write(value_at(bytes, index)))
+  }
+
+  cells
+}
+
 fn plain_decode(cells: [u16]) -> Decoded fails Damaged {
   claim never panics
   claim succeeds == (is_readable(cells) and frame.is_sound(bytes_in(cells)))
@@ -75,9 +93,9 @@ spec fn bytes_in(cells: [u16]) -> [u8] {
 // The whole promise: if at most one pair of cells in each group is swapped or tied, then however
 // far they've drained, decoding succeeds and gives the message that was written.
 pub proof fn message_survives(message: [u8], readings: [u16]) {
-  require readings.size == encode(message).size
+  require readings.size == plain_encode(message).size
   require every index in 0..readings.size / group.size {
-    group.has_one_swap_at_most(group_at(encode(message), index), group_at(readings, index))
+    group.has_one_swap_at_most(group_at(plain_encode(message), index), group_at(readings, index))
   }
 
   claim plain_decode(readings).message == message

@@ -38,19 +38,17 @@ Damaged is Shown {
 }
 
 // Returns the charge to put in each cell. That's 4 cells for each byte, and 36 to 44 more.
-pub simd fn encode(message: [u8]) -> List<u16> {
-  claim frame.wrap(message) returns _ and stores(result, frame.wrap(message))
+pub fn encode(message: [u8]) -> List<u16> {
+  tested claim same as plain_encode
 
-  bytes = frame.wrap(message)
-  var cells = List<u16>()
-  cells.reserve(bytes.size / bytes_per_group * group.size)
-  for index in 0..bytes.size / bytes_per_group {
-    invariant cells.size == index * group.size
-
-    // Each group so far stores its own three bytes.
-    invariant every done in 0..index { group_at(cells, done) == group.write(value_at(bytes, done)) }
-
-    cells.extend(group.write(value_at(bytes, index)))
+  // The message's whole blocks are read where they are, so only the end of its frame is built.
+  in_blocks = message.size - message.size % block.bytes
+  ending = frame.ending(message, in_blocks)
+  var cells = List.filled((in_blocks + ending.size) / bytes_per_group * group.size, u16(0))
+  ending_at = in_blocks / block.bytes * block.cells
+  write_blocks(message[..in_blocks], edit cells[..ending_at])
+  for index in 0..ending.size / bytes_per_group {
+    cells[ending_at..].chunk(index, group.size).copy_from(group.write(value_at(ending, index)))
   }
 
   cells
@@ -68,6 +66,15 @@ pub fn decode(cells: [u16]) -> Decoded fails Damaged {
   corrected_groups = read_groups(cells, 0, edit bytes)
   bytes.truncate(frame.message_size(bytes) else fail :bad_checksum)
   Decoded { message: bytes, corrected_groups }
+}
+
+simd fn write_blocks(bytes: [u8], edit cells: [u16]) {
+  require cells.size == bytes.size / block.bytes * block.cells
+
+  simd512.enable()
+  for at in 0..bytes.size / block.bytes {
+    block.write(bytes.chunk(at, block.bytes), edit cells.chunk(at, block.cells))
+  }
 }
 
 // Fills `bytes` from the groups that start at `first`, and returns how many were corrected.

@@ -107,6 +107,14 @@ test "a failure says what's wrong" {
   expect "{Damaged.bad_checksum}" == "the message doesn't match its checksum"
 }
 
+test "each size up to a few blocks encodes as it does one group at a time" {
+  var rng = random.new(1)
+  message = rng.bytes(300)
+  for size in 0..=300 {
+    expect encode(message[..size]) == plain_encode(message[..size])
+  }
+}
+
 // Generated messages seldom fill a block, so this draws sizes that fill several.
 test "a long, worn message decodes as it does one group at a time" (seed: Int) {
   var rng = random.new(seed)

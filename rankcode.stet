@@ -12,10 +12,14 @@ part plain
 
 import hint
 import masks
+import parallel
 import cpu/simd512
 import ./block
 import ./frame { bytes_per_group }
 import ./group
+
+// A core takes this many groups at a time, which is a few microseconds' work.
+const groups_per_job = 64 * block.groups
 
 pub data Decoded {
   message: List<u8>,
@@ -46,7 +50,10 @@ pub fn encode(message: [u8]) -> List<u16> {
   ending = frame.ending(message, in_blocks)
   var cells = List.filled((in_blocks + ending.size) / bytes_per_group * group.size, u16(0))
   ending_at = in_blocks / block.bytes * block.cells
-  write_blocks(message[..in_blocks], edit cells[..ending_at])
+  cells[..ending_at].parallel_chunks(groups_per_job * group.size, (start, edit job) => {
+    write_blocks(message[start / group.size * bytes_per_group..], edit job)
+  })
+
   for index in 0..ending.size / bytes_per_group {
     cells[ending_at..].chunk(index, group.size).copy_from(group.write(value_at(ending, index)))
   }
@@ -62,22 +69,46 @@ pub fn decode(cells: [u16]) -> Decoded fails Damaged {
 
   if cells.size % group.size != 0 { fail :partial_group }
 
-  var bytes = List.filled(cells.size / group.size * bytes_per_group, u8(0))
-  corrected_groups = read_groups(cells, 0, edit bytes)
+  // A job can't stop the others, so they're run in stretches that grow. A capsule that's beyond
+  // repair is then refused after little work.
+  groups = cells.size / group.size
+  var bytes = List<u8>(), corrected_groups = 0, start = 0
+  bytes.reserve_exact(groups * bytes_per_group)
+  while start < groups {
+    end = min(groups, max(groups_per_job, 16 * start))
+    bytes.grow_to(end * bytes_per_group, 0)
+    corrected_groups += read_stretch(cells, start, edit bytes[start * bytes_per_group..])
+    start = end
+  }
+
   bytes.truncate(frame.message_size(bytes) else fail :bad_checksum)
   Decoded { message: bytes, corrected_groups }
 }
 
 simd fn write_blocks(bytes: [u8], edit cells: [u16]) {
-  require cells.size == bytes.size / block.bytes * block.cells
+  require cells.size / block.cells <= bytes.size / block.bytes
 
   simd512.enable()
-  for at in 0..bytes.size / block.bytes {
+  for at in 0..cells.size / block.cells {
     block.write(bytes.chunk(at, block.bytes), edit cells.chunk(at, block.cells))
   }
 }
 
 // Fills `bytes` from the groups that start at `first`, and returns how many were corrected.
+fn read_stretch(cells: [u16], first: Size, edit bytes: [u8]) -> Size fails Damaged {
+  job_size = groups_per_job * bytes_per_group
+  if bytes.size <= job_size { return read_groups(cells, first, edit bytes) }
+
+  var corrected = List.filled(bytes.size.ceil_div(job_size), 0)
+  parallel.each_index(corrected.size, job => {
+    corrected[job] =
+      read_groups(cells, first + job * groups_per_job, edit bytes.chunk_up_to(job, job_size))
+  })
+
+  corrected.sum()
+}
+
+// The same, on one core.
 simd fn read_groups(cells: [u16], first: Size, edit bytes: [u8]) -> Size fails Damaged {
   simd512.enable()
 

@@ -139,3 +139,32 @@ fn expect_same_decoding(cells: [u16]) {
 
   expect decode(cells) == plain
 }
+
+test "across jobs and stretches, every swap is counted and the first lost group is named" {
+  set_time_limit(120s)
+
+  var rng = random.new(2)
+  message = rng.bytes(3 * 18 * groups_per_job + 100)
+  var cells = encode(message)
+  expect cells == plain_encode(message)
+
+  // The first and the last group of each job.
+  edges = List
+    .filled_by(cells.size / 12, index => index)
+    .filter(index => (index + 1) % groups_per_job <= 1)
+  for index in edges { swap_neighbours(edit cells, index, rng.below(11)) }
+  expect decode(cells) == Decoded { message, corrected_groups: edges.size }
+
+  // This order has a sum of 12, which no swap explains.
+  lost: [u16; 12] = [12, 10, 9, 11, 8, 7, 6, 5, 4, 3, 2, 1]
+  for index in [
+    cells.size / 12 - 1,
+    17 * groups_per_job,
+    3 * groups_per_job - 1,
+    groups_per_job,
+    0,
+  ] {
+    cells.chunk(index, 12).copy_from(lost)
+    expect decode(cells) fails :unreadable_group(index)
+  }
+}

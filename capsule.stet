@@ -7,6 +7,7 @@
 pub module
 
 import random
+import ./drain
 
 pub type Years = F64 where it >= 0.0 and it.is_finite()
 pub type HalfLife = F64 where it > 0.0 and it.is_finite()
@@ -18,19 +19,26 @@ pub data Leak {
   seed: Int = 0,               // The same seed gives the same rates.
 }
 
-// Each rate is a multiple of the typical one.
-pub type Capsule { written: List<u16>, rates: List<F32>, half_life: HalfLife }
+// Each rate is a multiple of the typical one, and none differs from 1 by more than `deviation`.
+pub type Capsule { written: List<u16>, rates: List<F32>, deviation: F64, half_life: HalfLife }
   where rates.size == written.size
 
 // Seals cells in a capsule, and draws the rate at which each will leak.
 pub fn Capsule.new(take cells: List<u16>, leak: Leak = Leak {}) -> Capsule {
-  Capsule { rates: draw_rates(cells.size, leak), written: cells, half_life: leak.half_life }
+  // No draw from the normal distribution is more than 5.8 from 0.
+  deviation = (5.81 * leak.spread + 1e-6).expm1()
+  Capsule {
+    rates: draw_rates(cells.size, leak),
+    written: cells,
+    deviation,
+    half_life: leak.half_life,
+  }
 }
 
 // Returns what each cell reads this long after the capsule was sealed. Reading doesn't disturb the
 // cells, so one capsule can be read at many ages, in any order.
 pub fn Capsule.read_after(self, years: Years) -> List<u16> {
-  drain(@written, @rates, F32(years / @half_life))
+  drain.readings(@written, @rates, @deviation, F32(years / @half_life))
 }
 
 simd fn draw_rates(count: Size, leak: Leak) -> List<F32> {
@@ -46,17 +54,4 @@ simd fn draw_rates(count: Size, leak: Leak) -> List<F32> {
   spread = F32(leak.spread)
   for edit rate in rates { rate = (spread * rate).exp() }
   rates
-}
-
-simd fn drain(written: [u16], rates: [F32], half_lives: F32) -> List<u16> {
-  require rates.size == written.size
-
-  var readings = List.filled(written.size, u16(0))
-  for cell in 0..written.size {
-    charge = F32(written[cell]) * (-half_lives * rates[cell]).exp2()
-    reading = charge.round().to_int(0, written[cell]) else panic("a leak can only take charge away")
-    readings[cell] = u16(reading)
-  }
-
-  readings
 }

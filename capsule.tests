@@ -1,3 +1,4 @@
+import random
 import ./rankcode
 
 const letter = "To whoever opens this: we hope that the bees are well."
@@ -76,4 +77,60 @@ test "at no age is a wrong message returned" (message: List<u8>, seed: Int) {
 
     expect decoded.message == message
   }
+}
+
+// The plain simulation, which takes one cell at a time.
+fn plain_readings(cells: [u16], leak: Leak, years: Years) -> List<u16> {
+  var rng = random.new(leak.seed), normals = List<F32>()
+  while normals.size < cells.size {
+    (first, second) = rng.normal32_pair()
+    normals.extend([first, second])
+  }
+
+  half_lives = F32(years / leak.half_life)
+  List.filled_by(cells.size, cell => {
+    rate = (F32(leak.spread) * normals[cell]).exp()
+    charge = F32(cells[cell]) * (-half_lives * rate).exp2()
+    u16(charge.round().to_int(0, cells[cell]) else panic("a cell gained charge"))
+  })
+}
+
+test "any capsule reads as the plain simulation does" (cells: List<u16>, leak: Leak, years: Years) {
+  expect Capsule.new(cells, leak).read_after(years) == plain_readings(cells, leak, years)
+}
+
+// Generated leaks are seldom realistic, and generated lists seldom fill a row.
+test "a realistic capsule reads as the plain simulation does" (seed: Int) {
+  var rng = random.new(seed)
+  cells = if rng.chance(0.5) {
+    rankcode.encode(rng.bytes(rng.below(100)))
+  } else {
+    List.filled_by(rng.below(400), _ => u16(rng.below(65_536)))
+  }
+
+  leak = Leak { spread: [0.0, 0.001, 0.01, 0.03, 0.1][rng.below(5)], seed }
+  capsule = Capsule.new(cells, leak)
+  for years in [10.0, 10.0 * rng.float(), 200.0 * rng.float()] {
+    expect capsule.read_after(years) == plain_readings(cells, leak, years)
+  }
+}
+
+test "a capsule of many jobs reads as the plain simulation does" {
+  set_time_limit(120s)
+
+  var rng = random.new(3)
+  var cells = rankcode.encode(rng.bytes(20_000))
+  for years in [10.0, 60.0] {
+    expect Capsule.new(cells).read_after(years) == plain_readings(cells, Leak {}, years)
+  }
+
+  // Now one charge isn't a level that `encode` writes.
+  cells[50_000] = 65_535
+  expect Capsule.new(cells).read_after(20.0) == plain_readings(cells, Leak {}, 20.0)
+}
+
+test "half a unit of charge rounds up, whether few cells have one or all do" {
+  odd = each(1, 40, 1000)
+  cells = List.filled_by(1000, cell => if cell < odd { u16(5) } else { u16(4) })
+  expect Capsule.new(cells, Leak { spread: 0.0 }).read_after(10.0) == cells.map(n => n - 2)
 }

@@ -1,0 +1,132 @@
+// Works out what cells read after they have leaked.
+//
+// `reading` is the rule, and most of its time goes to `exp2`. But the rates are usually close to 1,
+// where a short polynomial brackets the fraction that's left. If both ends of the bracket round to
+// the same reading, that's the rule's answer too, and only the other cells need the rule itself.
+
+import masks
+import cpu/simd512
+
+const lanes = 32
+
+// A core takes this many rows of cells at a time.
+const rows_per_job = 256
+const cells_per_job = rows_per_job * lanes
+
+// Adding this to a small F32 rounds it to a whole number, and leaves that in the lowest bits.
+const rounder: F32 = 1 << 23
+
+// The most that an F32 operation's rounding changes a result, as a fraction of it.
+const rounding_error = 1.0 / F64(1 << 24)
+
+// The fraction of a charge that's left is at least a polynomial in `rate - 1`, and less than that
+// plus `width`.
+data Bracket { terms: [F32; 6], width: F32 }
+
+// No rate differs from 1 by more than `deviation`.
+pub fn readings(written: [u16], rates: [F32], deviation: F64, half_lives: F32) -> List<u16> {
+  require rates.size == written.size
+
+  bracket = Bracket.of(deviation, F64(half_lives))
+  var out = List.filled(written.size, u16(0))
+  out.parallel_chunks(cells_per_job, (start, edit job) => {
+    end = start + job.size
+    read_job(written[start..end], rates[start..end], half_lives, bracket, edit job)
+  })
+
+  out
+}
+
+inline fn reading(written: u16, rate: F32, half_lives: F32) -> u16 {
+  charge = F32(written) * (-half_lives * rate).exp2()
+  u16(charge.round().to_int(0, written) else panic("a leak can only take charge away"))
+}
+
+// Returns none if the bracket would be too wide to settle most cells.
+fn Bracket.of(deviation: F64, half_lives: F64) -> Bracket? {
+  // The fraction is 2^-half_lives * e^(-decay * (rate - 1)), and the terms are its Taylor series.
+  decay = half_lives * F64(2).ln()
+  reach = decay * deviation
+  if not (half_lives <= 64.0 and reach <= 1.0) { return none }
+
+  // Each error is a fraction of `most`. The rule rounds its exponent, which costs `decay + reach`
+  // roundings, then its power, which costs 2, and then the charge. The estimate rounds `rate - 1`,
+  // which costs `reach`, then its terms, then its sums, which cost `1 + reach`, and then the top of
+  // the bracket. The last quarter covers the errors' products.
+  typical = (-half_lives).exp2()
+  most = typical * reach.exp()
+  error = most * (reach.powi(6) / 720.0 + (decay + 3.0 * reach + 6.25) * rounding_error)
+  if error * F64(u16.max_value()) > 0.1 { return none }
+
+  var terms = [F32(typical - error); 6], term = typical
+  for power in 1..6 {
+    term *= -decay / F64(power)
+    terms[power] = F32(term)
+  }
+
+  Bracket { terms, width: F32(2.0 * error) }
+}
+
+inline fn Bracket.lower_end(self, rate: F32) -> F32 {
+  var sum = @terms[5]
+  for power in reverse 0..5 { sum = sum.mul_add(rate - 1.0, @terms[power]) }
+  sum
+}
+
+simd fn read_job(
+  written: [u16],
+  rates: [F32],
+  half_lives: F32,
+  bracket: Bracket?,
+  edit out: [u16],
+) {
+  require written.size == out.size, rates.size == out.size, out.size <= cells_per_job
+
+  simd512.enable()
+  var settled: Size = 0
+  if bracket is some(known) and out.size >= lanes {
+    var doubts = Doubts {}
+    rows = out.size / lanes
+    for row in 0..rows {
+      var low = [F32(0); lanes], high = [F32(0); lanes]
+      for k in 0..lanes {
+        fraction = known.lower_end(rates[row * lanes + k])
+        charge = F32(written[row * lanes + k])
+        low[k] = charge.mul_add(fraction, rounder)
+        high[k] = charge.mul_add(fraction + known.width, rounder)
+      }
+
+      for k in 0..lanes { out[row * lanes + k] = u16.wrap(low[k].bits()) }
+      doubts.add(row, masks.bitmask_x32(k => low[k] != high[k]))
+    }
+
+    // If nearly every row is in doubt, it's quicker to work them all out again below.
+    if doubts.size <= rows * 3 / 4 {
+      doubts.settle(cell => { out[cell] = reading(written[cell], rates[cell], half_lives) })
+      settled = rows * lanes
+    }
+  }
+
+  for cell in settled..out.size { out[cell] = reading(written[cell], rates[cell], half_lives) }
+}
+
+// The rows that have cells in doubt. Each entry is a row's number, above a mask of those cells.
+// They turn up at random, so nothing here branches on whether there's another.
+type Doubts { entries: [u64; rows_per_job] = [0; rows_per_job], size: Size = 0 }
+
+inline fn Doubts.add(edit self, row: Size, cells: u32) {
+  @entries[@size] = (u64(row) << lanes) | u64(cells)
+  @size += Int(cells != 0)
+}
+
+// Each pass takes one cell from each row, and keeps the rows that have more.
+inline fn Doubts.settle(edit self, work_out: fn(Int)) {
+  for _ in 0..lanes {
+    if @size == 0 { break }
+    for at in 0..replace(edit @size, 0) {
+      (row, cells) = (Int(@entries[at] >> lanes), u32.wrap(@entries[at]))
+      work_out(row * lanes + masks.first_set_bit(cells))
+      @add(row, cells & (cells - 1))
+    }
+  }
+}

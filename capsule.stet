@@ -6,8 +6,8 @@
 
 pub module
 
-import random
 import ./drain
+import ./draw
 
 pub type Years = F64 where it >= 0.0 and it.is_finite()
 pub type HalfLife = F64 where it > 0.0 and it.is_finite()
@@ -28,7 +28,7 @@ pub fn Capsule.new(take cells: List<u16>, leak: Leak = Leak {}) -> Capsule {
   // No draw from the normal distribution is more than 5.8 from 0.
   deviation = (5.81 * leak.spread + 1e-6).expm1()
   Capsule {
-    rates: draw_rates(cells.size, leak),
+    rates: draw.rates(cells.size, leak.seed, F32(leak.spread)),
     written: cells,
     deviation,
     half_life: leak.half_life,
@@ -39,19 +39,4 @@ pub fn Capsule.new(take cells: List<u16>, leak: Leak = Leak {}) -> Capsule {
 // cells, so one capsule can be read at many ages, in any order.
 pub fn Capsule.read_after(self, years: Years) -> List<u16> {
   drain.readings(@written, @rates, @deviation, F32(years / @half_life))
-}
-
-simd fn draw_rates(count: Size, leak: Leak) -> List<F32> {
-  claim result.size == count
-
-  var rng = random.new(leak.seed), rates = List.filled(count, F32(0))
-  for cell in 0..count by 2 {
-    (first, second) = rng.normal32_pair()
-    rates[cell] = first
-    if cell + 1 < count { rates[cell + 1] = second }
-  }
-
-  spread = F32(leak.spread)
-  for edit rate in rates { rate = (spread * rate).exp() }
-  rates
 }

@@ -1,0 +1,117 @@
+// Draws each cell's rate of leaking.
+//
+// The rates are those of one generator that's asked for a pair of normal numbers for each two cells
+// in turn. Two facts about that generator, xoshiro256**, let many cells be done at once:
+// - Its step is linear over the bits of its state, so a table can leap over a whole job's draws.
+// - A draw depends only on the state's second word, so those words can be collected first, and then
+//   turned into normal numbers side by side.
+
+import random { Rng }
+import cpu/simd512
+
+const lanes = 16
+const cells_per_row = 2 * lanes
+
+const draws_per_job = 8192
+const cells_per_job = 2 * draws_per_job
+
+type State = [u64; 4]
+
+// Where a job's draws lead from each state that has just one bit set.
+const leaps: [State; 256] = leaps_of(draws_per_job)
+
+pub fn rates(count: Size, seed: Int, spread: F32) -> List<F32> {
+  claim result.size == count
+
+  var starts: List<Rng> = [random.new(seed)]
+  for job in 1..count.ceil_div(cells_per_job) {
+    starts.push(rng_in(leap(leaps, state_of(starts[job - 1]))))
+  }
+
+  var out = List.filled(count, F32(0))
+  out.parallel_chunks(
+    cells_per_job,
+    (start, edit job) => draw_job(starts[start / cells_per_job], spread, edit job),
+  )
+  out
+}
+
+simd fn draw_job(start: Rng, spread: F32, edit out: [F32]) {
+  simd512.enable()
+  var rng = copy start
+  var words = next_words(edit rng)
+  rows = out.size / cells_per_row
+  for row in 0..rows {
+    rates = rates_from(words, spread)
+    words = next_words(edit rng)
+    out.chunk(row, cells_per_row).copy_from(rates)
+  }
+
+  if rows * cells_per_row < out.size {
+    out[rows * cells_per_row..].copy_from(rates_from(words, spread)[..out.size % cells_per_row])
+  }
+}
+
+inline fn next_words(edit rng: Rng) -> [u64; lanes] {
+  var words = [u64(0); lanes]
+  for k in 0..lanes {
+    words[k] = rng.stand_in().1
+    _ = rng.next()
+  }
+
+  words
+}
+
+inline fn rates_from(words: [u64; lanes], spread: F32) -> [F32; cells_per_row] {
+  var firsts = [F32(0); lanes], seconds = [F32(0); lanes]
+  for k in 0..lanes {
+    var rng = rng_in([1, words[k], 0, 0])
+    (first, second) = rng.normal32_pair()
+    (firsts[k], seconds[k]) = ((spread * first).exp(), (spread * second).exp())
+  }
+
+  var rates = [F32(0); cells_per_row]
+  for k in 0..lanes { (rates[2 * k], rates[2 * k + 1]) = (firsts[k], seconds[k]) }
+  rates
+}
+
+fn leap(table: [State; 256], state: State) -> State {
+  var sum = [u64(0); 4]
+  for word in 0..4 {
+    for bit in 0..64 {
+      mask = 0 -% ((state[word] >> bit) & 1)
+      for k in 0..4 { sum[k] ^= table[64 * word + bit][k] & mask }
+    }
+  }
+
+  sum
+}
+
+// Starts with one step, and doubles it.
+fn leaps_of(draws: Int) -> [State; 256] {
+  require draws.is_power_of_two()
+
+  var table = [[u64(0); 4]; 256]
+  for bit, edit state in table {
+    state[bit / 64] = u64(1) << (bit % 64)
+    var rng = rng_in(state)
+    _ = rng.next()
+    state = state_of(rng)
+  }
+
+  for _ in 0..draws.trailing_zeros() {
+    half = table
+    for edit state in table { state = leap(half, state) }
+  }
+
+  table
+}
+
+inline fn state_of(rng: Rng) -> State {
+  (a, b, c, d) = rng.stand_in()
+  [a, b, c, d]
+}
+
+inline fn rng_in(state: State) -> Rng {
+  Rng.from_stand_in((state[0], state[1], state[2], state[3])) else panic("no state is all zeros")
+}

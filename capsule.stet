@@ -8,6 +8,7 @@ pub module
 
 import ./drain
 import ./draw
+import ./sealed
 
 pub type Years = F64 where it >= 0.0 and it.is_finite()
 pub type HalfLife = F64 where it > 0.0 and it.is_finite()
@@ -19,17 +20,22 @@ pub data Leak {
   seed: Int = 0,               // The same seed gives the same rates.
 }
 
-// Each rate is a multiple of the typical one, and none differs from 1 by more than `deviation`.
-pub type Capsule { written: List<u16>, rates: List<F32>, deviation: F64, half_life: HalfLife }
-  where rates.size == written.size
+pub type Capsule {
+  cells: List<sealed.Cell>,
+  charges: List<u16>,  // It's empty if they're all levels, since the cells then have them.
+  deviation: F64,      // Each rate is a multiple of the typical one, and is within this of 1.
+  half_life: HalfLife,
+} where charges.is_empty() or charges.size == cells.size
 
 // Seals cells in a capsule, and draws the rate at which each will leak.
 pub fn Capsule.new(take cells: List<u16>, leak: Leak = Leak {}) -> Capsule {
-  // No draw from the normal distribution is more than 5.8 from 0.
+  (sealed_cells, are_levels) = draw.seal(cells, leak.seed, F32(leak.spread))
+
+  // No normal number is more than 5.8 from 0, and the rest allows for rounding.
   deviation = (5.81 * leak.spread + 1e-6).expm1()
   Capsule {
-    rates: draw.rates(cells.size, leak.seed, F32(leak.spread)),
-    written: cells,
+    cells: sealed_cells,
+    charges: if are_levels { [] } else { cells },
     deviation,
     half_life: leak.half_life,
   }
@@ -38,5 +44,5 @@ pub fn Capsule.new(take cells: List<u16>, leak: Leak = Leak {}) -> Capsule {
 // Returns what each cell reads this long after the capsule was sealed. Reading doesn't disturb the
 // cells, so one capsule can be read at many ages, in any order.
 pub fn Capsule.read_after(self, years: Years) -> List<u16> {
-  drain.readings(@written, @rates, @deviation, F32(years / @half_life))
+  drain.readings(@cells, @charges, @deviation, F32(years / @half_life))
 }

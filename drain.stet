@@ -6,6 +6,7 @@
 
 import masks
 import cpu/simd512
+import ./sealed
 
 const lanes = 32
 
@@ -23,23 +24,35 @@ const rounding_error = 1.0 / F64(1 << 24)
 // plus `width`.
 data Bracket { terms: [F32; 6], width: F32 }
 
-// No rate differs from 1 by more than `deviation`.
-pub fn readings(written: [u16], rates: [F32], deviation: F64, half_lives: F32) -> List<u16> {
-  require rates.size == written.size
+data Age { half_lives: F32, bracket: Bracket? }
 
-  bracket = Bracket.of(deviation, F64(half_lives))
-  var out = List.filled(written.size, u16(0))
+// No rate differs from 1 by more than `deviation`. If `charges` is empty, they're all levels.
+pub fn readings(
+  cells: [sealed.Cell],
+  charges: [u16],
+  deviation: F64,
+  half_lives: F32,
+) -> List<u16> {
+  require charges.is_empty() or charges.size == cells.size
+
+  age = Age { half_lives, bracket: Bracket.of(deviation, F64(half_lives)) }
+  var out = List.filled(cells.size, u16(0))
   out.parallel_chunks(cells_per_job, (start, edit job) => {
     end = start + job.size
-    read_job(written[start..end], rates[start..end], half_lives, bracket, edit job)
+    if charges.is_empty() {
+      read_levels(cells[start..end], age, edit job)
+    } else {
+      read_charges(cells[start..end], charges[start..end], age, edit job)
+    }
   })
 
   out
 }
 
-inline fn reading(written: u16, rate: F32, half_lives: F32) -> u16 {
-  charge = F32(written) * (-half_lives * rate).exp2()
-  u16(charge.round().to_int(0, written) else panic("a leak can only take charge away"))
+inline fn reading(written: F32, rate: F32, half_lives: F32) -> u16 {
+  charge = (written * (-half_lives * rate).exp2()).round()
+  if charge > written { panic("a leak can only take charge away") }
+  u16(charge.to_int(0, u16.max_value()) else panic("a charge is never negative"))
 }
 
 // Returns none if the bracket would be too wide to settle most cells.
@@ -73,25 +86,32 @@ inline fn Bracket.lower_end(self, rate: F32) -> F32 {
   sum
 }
 
-simd fn read_job(
-  written: [u16],
-  rates: [F32],
-  half_lives: F32,
-  bracket: Bracket?,
-  edit out: [u16],
-) {
-  require written.size == out.size, rates.size == out.size, out.size <= cells_per_job
+simd fn read_levels(cells: [sealed.Cell], age: Age, edit out: [u16]) {
+  require cells.size == out.size, out.size <= cells_per_job
 
   simd512.enable()
+  read_job(cells, at => sealed.level(cells[at]), age, edit out)
+}
+
+simd fn read_charges(cells: [sealed.Cell], charges: [u16], age: Age, edit out: [u16]) {
+  require cells.size == out.size, charges.size == out.size, out.size <= cells_per_job
+
+  simd512.enable()
+  read_job(cells, at => F32(charges[at]), age, edit out)
+}
+
+inline fn read_job(cells: [sealed.Cell], written: fn(Int) -> F32, age: Age, edit out: [u16]) {
+  require cells.size == out.size, out.size <= cells_per_job
+
   var settled: Size = 0
-  if bracket is some(known) and out.size >= lanes {
+  if age.bracket is some(known) and out.size >= lanes {
     var doubts = Doubts {}
     rows = out.size / lanes
     for row in 0..rows {
       var low = [F32(0); lanes], high = [F32(0); lanes]
       for k in 0..lanes {
-        fraction = known.lower_end(rates[row * lanes + k])
-        charge = F32(written[row * lanes + k])
+        fraction = known.lower_end(sealed.rate(cells[row * lanes + k]))
+        charge = written(row * lanes + k)
         low[k] = charge.mul_add(fraction, rounder)
         high[k] = charge.mul_add(fraction + known.width, rounder)
       }
@@ -102,12 +122,17 @@ simd fn read_job(
 
     // If nearly every row is in doubt, it's quicker to work them all out again below.
     if doubts.size <= rows * 3 / 4 {
-      doubts.settle(cell => { out[cell] = reading(written[cell], rates[cell], half_lives) })
+      doubts.settle(cell => {
+        out[cell] = reading(written(cell), sealed.rate(cells[cell]), age.half_lives)
+      })
+
       settled = rows * lanes
     }
   }
 
-  for cell in settled..out.size { out[cell] = reading(written[cell], rates[cell], half_lives) }
+  for cell in settled..out.size {
+    out[cell] = reading(written(cell), sealed.rate(cells[cell]), age.half_lives)
+  }
 }
 
 // The rows that have cells in doubt. Each entry is a row's number, above a mask of those cells.

@@ -6,8 +6,10 @@
 // - A draw depends only on the state's second word, so those words can be collected first, and then
 //   turned into normal numbers side by side.
 
+import parallel
 import random { Rng }
 import cpu/simd512
+import ./sealed
 
 const lanes = 16
 const cells_per_row = 2 * lanes
@@ -20,36 +22,56 @@ type State = [u64; 4]
 // Where a job's draws lead from each state that has just one bit set.
 const leaps: [State; 256] = leaps_of(draws_per_job)
 
-pub fn rates(count: Size, seed: Int, spread: F32) -> List<F32> {
-  claim result.size == count
+// Returns the sealed cells, and whether every charge was a level.
+pub fn seal(charges: [u16], seed: Int, spread: F32) -> (List<sealed.Cell>, Bool) {
+  claim result.0.size == charges.size
+
+  var cells = List.filled(charges.size, u32(0))
+  if charges.size <= cells_per_job {
+    are_levels = seal_job(charges, random.new(seed), spread, edit cells)
+    return (cells, are_levels)
+  }
 
   var starts: List<Rng> = [random.new(seed)]
-  for job in 1..count.ceil_div(cells_per_job) {
+  for job in 1..charges.size.ceil_div(cells_per_job) {
     starts.push(rng_in(leap(leaps, state_of(starts[job - 1]))))
   }
 
-  var out = List.filled(count, F32(0))
-  out.parallel_chunks(
-    cells_per_job,
-    (start, edit job) => draw_job(starts[start / cells_per_job], spread, edit job),
-  )
-  out
+  var are_levels = List.filled(starts.size, false)
+  parallel.each_index(starts.size, job => {
+    are_levels[job] = seal_job(
+      charges.chunk_up_to(job, cells_per_job),
+      starts[job],
+      spread,
+      edit cells.chunk_up_to(job, cells_per_job),
+    )
+  })
+
+  (cells, not are_levels.has(false))
 }
 
-simd fn draw_job(start: Rng, spread: F32, edit out: [F32]) {
+simd fn seal_job(charges: [u16], start: Rng, spread: F32, edit out: [sealed.Cell]) -> Bool {
+  require charges.size == out.size
+
   simd512.enable()
   var rng = copy start
   var words = next_words(edit rng)
   rows = out.size / cells_per_row
   for row in 0..rows {
+    // The next row's words are collected a pass early, while the vectors are busy.
     rates = rates_from(words, spread)
     words = next_words(edit rng)
-    out.chunk(row, cells_per_row).copy_from(rates)
+    for k in 0..cells_per_row {
+      out[row * cells_per_row + k] = sealed.cell(charges[row * cells_per_row + k], rates[k])
+    }
   }
 
-  if rows * cells_per_row < out.size {
-    out[rows * cells_per_row..].copy_from(rates_from(words, spread)[..out.size % cells_per_row])
+  rates = rates_from(words, spread)
+  for cell in rows * cells_per_row..out.size {
+    out[cell] = sealed.cell(charges[cell], rates[cell % cells_per_row])
   }
+
+  charges.all(charge => sealed.is_level(charge))
 }
 
 inline fn next_words(edit rng: Rng) -> [u64; lanes] {

@@ -133,8 +133,9 @@ inline fn weighted_sums(digits: Digits) -> Row {
   sums
 }
 
-// Deals the cells out to 12 rows, by dealing them into two piles, then two and then three. That
-// takes a third of the time of picking out every twelfth cell.
+// Deals the cells out to 12 rows, which takes a third of the time of picking out every twelfth one.
+// Pairs of cells are quicker to move than single ones, so they're dealt into two piles, then each
+// of those into three, and only then split.
 inline fn rows_of(charges: [u16]) -> Rows {
   require charges.size == cells
 
@@ -143,32 +144,27 @@ inline fn rows_of(charges: [u16]) -> Rows {
     for k in 0..groups { rows[r][k] = charges[r * groups + k] }
   }
 
-  deal_three(deal_two(deal_two(rows)))
+  pairs = deal_pairs(deal_pairs(rows, 2), 3)
+  for r in 0..group.size {
+    for k in 0..groups { rows[r][k] = item(pairs, r - r % 2, 2 * k + r % 2) }
+  }
+
+  rows
 }
 
-inline fn deal_two(rows: Rows) -> Rows {
-  var piles = no_rows
-  for r in 0..6 {
-    for pile in 0..2 {
-      for k in 0..groups { piles[6 * pile + r][k] = item(rows, 2 * r, 2 * k + pile) }
+inline fn deal_pairs(rows: Rows, piles: Int) -> Rows {
+  var dealt = no_rows
+  for r in 0..group.size {
+    (pile, place) = (r / (group.size / piles), r % (group.size / piles))
+    for k in 0..groups {
+      dealt[r][k] = item(rows, piles * place, 2 * (k / 2 * piles + pile) + k % 2)
     }
   }
 
-  piles
+  dealt
 }
 
-inline fn deal_three(rows: Rows) -> Rows {
-  var piles = no_rows
-  for r in 0..4 {
-    for pile in 0..3 {
-      for k in 0..groups { piles[4 * pile + r][k] = item(rows, 3 * r, 3 * k + pile) }
-    }
-  }
-
-  piles
-}
-
-// These two undo the deals.
+// These two take one cell from each pile in turn, which undoes a deal.
 inline fn merge_two(piles: Rows) -> Rows {
   var rows = no_rows
   for r in 0..group.size {

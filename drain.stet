@@ -13,6 +13,7 @@ const lanes = 32
 // A core takes this many rows of cells at a time.
 const rows_per_job = 256
 const cells_per_job = rows_per_job * lanes
+const cells_ahead = 1024
 
 // Adding this to a small F32 rounds it to a whole number, and leaves that in the lowest bits.
 const rounder: F32 = 1 << 23
@@ -108,6 +109,10 @@ inline fn read_job(cells: [sealed.Cell], written: fn(Int) -> F32, age: Age, edit
     var doubts = Doubts {}
     rows = out.size / lanes
     for row in 0..rows {
+      // Memory is asked for well ahead, a cache line at a time.
+      for line in 0..lanes by 16 { cells.prefetch(row * lanes + cells_ahead + line) }
+      out.prefetch(row * lanes + cells_ahead)
+
       var low = [F32(0); lanes], high = [F32(0); lanes]
       for k in 0..lanes {
         fraction = known.lower_end(sealed.rate(cells[row * lanes + k]))

@@ -11,7 +11,7 @@ import random { Rng }
 import cpu/simd512
 import ./sealed
 
-const lanes = 16
+const lanes = 32
 const cells_per_row = 2 * lanes
 
 const draws_per_job = 8192
@@ -97,7 +97,7 @@ inline fn rates_from(words: [u64; lanes], spread: F32) -> [F32; cells_per_row] {
   rates
 }
 
-fn leap(table: [State; 256], state: State) -> State {
+simd fn leap(table: [State; 256], state: State) -> State {
   var sum = [u64(0); 4]
   for word in 0..4 {
     for bit in 0..64 {

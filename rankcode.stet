@@ -21,6 +21,9 @@ import ./group
 // A core takes this many groups at a time, which is a few microseconds' work.
 const groups_per_job = 64 * block.groups
 
+// Memory is asked for this far ahead, a cache line at a time.
+const blocks_ahead = 4
+
 pub data Decoded {
   message: List<u8>,
   corrected_groups: Size,  // How many groups had a swap, which shows how worn the cells are.
@@ -116,6 +119,9 @@ simd fn read_groups(cells: [u16], first: Size, edit bytes: [u8]) -> Size fails D
   blocks = bytes.size / block.bytes
   run = cells[first * group.size..][..blocks * block.cells]
   for at in 0..blocks {
+    for line in 0..block.cells by 32 { run.prefetch((at + blocks_ahead) * block.cells + line) }
+    for line in 0..block.bytes by 64 { bytes.prefetch((at + blocks_ahead) * block.bytes + line) }
+
     var worn = u64(block.read(run.chunk(at, block.cells), edit bytes.chunk(at, block.bytes)))
     while worn != 0 {
       index = at * block.groups + masks.first_set_bit(worn)

@@ -11,7 +11,6 @@ pub module
 part plain
 
 import hint
-import masks
 import parallel
 import cpu/simd512
 import ./block
@@ -117,38 +116,53 @@ simd fn read_groups(cells: [u16], first: Size, edit bytes: [u8]) -> Size fails D
 
   var corrected = 0
   blocks = bytes.size / block.bytes
-  run = cells[first * group.size..][..blocks * block.cells]
+  run = cells[first * group.size..][..bytes.size / bytes_per_group * group.size]
   for at in 0..blocks {
     for line in 0..block.cells by 32 { run.prefetch((at + blocks_ahead) * block.cells + line) }
     for line in 0..block.bytes by 64 { bytes.prefetch((at + blocks_ahead) * block.bytes + line) }
 
-    var worn = u64(block.read(run.chunk(at, block.cells), edit bytes.chunk(at, block.bytes)))
-    while worn != 0 {
-      index = at * block.groups + masks.first_set_bit(worn)
-      corrected += read_group(cells, first + index, edit bytes.chunk(index, bytes_per_group))
-      worn = masks.clear_first_set_bit(worn)
-    }
+    corrected += read_block(
+      run.chunk(at, block.cells),
+      first + at * block.groups,
+      edit bytes.chunk(at, block.bytes),
+    )
   }
 
-  for index in blocks * block.groups..bytes.size / bytes_per_group {
-    corrected += read_group(cells, first + index, edit bytes.chunk(index, bytes_per_group))
+  // The last few groups are padded with flat ones, which read as intact.
+  rest = run[blocks * block.cells..]
+  if not rest.is_empty() {
+    var padded = [u16(0); block.cells], padded_bytes = [u8(0); block.bytes]
+    padded[..rest.size].copy_from(rest)
+    corrected += read_block(padded, first + blocks * block.groups, edit padded_bytes)
+    bytes[blocks * block.bytes..].copy_from(padded_bytes[..bytes.size % block.bytes])
   }
 
   corrected
 }
 
-// Returns 1 if the group had to be corrected, and otherwise 0.
-fn read_group(cells: [u16], index: Size, edit bytes: [u8]) -> Size fails Damaged {
+// The same, for the cells of one block.
+inline fn read_block(charges: [u16], first: Size, edit bytes: [u8]) -> Size fails Damaged {
+  require charges.size == block.cells, bytes.size == block.bytes
+
+  worn = block.read(charges, edit bytes)
+  if worn != 0 { mend(charges, first, worn, edit bytes) }
+  Int(worn.count_ones())
+}
+
+// Corrects the groups of a block that the mask `worn` picks out, one at a time.
+fn mend(charges: [u16], first: Size, worn: u32, edit bytes: [u8]) fails Damaged {
+  require charges.size == block.cells, bytes.size == block.bytes
+
   hint.no_inline()
+  for index in 0..block.groups {
+    if (worn >> index) & 1 == 0 { continue }
+    value = match group.read(group_at(charges, index)) {
+      :intact(value) | :corrected(value) => value
+      :unreadable => fail :unreadable_group(first + index)
+    }
 
-  (value, corrected) = match group.read(group_at(cells, index)) {
-    :intact(value) => (value, 0)
-    :corrected(value) => (value, 1)
-    :unreadable => fail :unreadable_group(index)
+    bytes.chunk(index, bytes_per_group).copy_from(u32(value).le_bytes()[..bytes_per_group])
   }
-
-  bytes.copy_from([u8(value % 256), u8(value / 256 % 256), u8(value / 65_536)])
-  corrected
 }
 
 // Returns the cells of one group, counting from 0.

@@ -63,6 +63,7 @@ pub inline fn read(charges: [u16], edit out: [u8]) -> u32 {
 
 inline fn codewords(message: [u8]) -> Digits {
   require message.size == bytes
+  claim fit_their_cells(result)
 
   var digits: Digits = [[0; groups]; group.size]
   for k in 0..groups {
@@ -92,6 +93,8 @@ inline fn codewords(message: [u8]) -> Digits {
 // A cell's digit is its rank among the cells so far. Each later cell that comes in at or below it
 // then lifts it by one.
 inline fn ranks_for(digits: Digits) -> Digits {
+  proved require fit_their_cells(digits)
+
   var ranks: Digits = [[0; groups]; group.size]
   for cell in 0..group.size {
     var rank = [u16(0); groups]
@@ -203,5 +206,11 @@ inline fn item(rows: Rows, row: Int, at: Int) -> u16 {
     rows[row + 1][at - groups]
   } else {
     rows[row + 2][at - 2 * groups]
+  }
+}
+
+spec fn fit_their_cells(digits: Digits) -> Bool {
+  every cell in 0..group.size {
+    every k in 0..groups { digits[cell][k] <= cell }
   }
 }

@@ -134,3 +134,9 @@ test "half a unit of charge rounds up, whether few cells have one or all do" {
   cells = List.filled_by(1000, cell => if cell < odd { u16(5) } else { u16(4) })
   expect Capsule.new(cells, Leak { spread: 0.0 }).read_after(10.0) == cells.map(n => n - 2)
 }
+
+// Estimated readings rely on this.
+test "no rate is farther from 1 than the capsule says" (leak: Leak) {
+  capsule = Capsule.new(List.filled(200, u16(1)), leak)
+  expect capsule.cells.all(cell => (F64(sealed.rate(cell)) - 1.0).abs() <= capsule.deviation)
+}

@@ -31,7 +31,7 @@ pub fn wrap(message: [u8]) -> List<u8> {
 // Returns a message's frame without its first `start` bytes, which are the message's own.
 pub fn ending(message: [u8], start: Size) -> List<u8> {
   require start <= message.size
-  tested claim result == wrap(message)[start..]
+  claim result == wrap(message)[start..]
 
   padding = (-message.size).floor_mod(bytes_per_group)
   var rest = List<u8>()

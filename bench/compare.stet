@@ -1,0 +1,83 @@
+// Follows megabytes through their lifetimes, and compares every cell and every outcome with plain
+// loops. test/compare.sh runs it.
+import random
+import rankcode { Damaged }
+import rankcode/capsule { Capsule, Leak }
+import rankcode/group
+
+type Outcome = recovered(Int) | refused(Damaged)
+
+fn main() {
+  for seed, spread in [0.01, 0.0, 0.002, 0.03, 1.0] {
+    var rng = random.new(seed)
+    message = rng.bytes((1 << 20) + seed)
+    cells = rankcode.encode(message)
+    for index in 0..message.size / 3 {
+      value = Int(message[3 * index])
+        + 256 * Int(message[3 * index + 1])
+        + 65_536 * Int(message[3 * index + 2])
+      if rankcode.group_at(cells, index) != group.write(value) {
+        panic("group {index} is miswritten")
+      }
+    }
+
+    follow(cells, Leak { spread, seed }, readings => check_decoding(message, cells, readings))
+  }
+
+  // These charges aren't levels, so the capsule keeps them another way.
+  var rng = random.new(9)
+  follow(List.filled_by(1_000_003, _ => u16(rng.below(65_536))), Leak { half_life: 33.3 }, _ => {})
+}
+
+fn follow(cells: [u16], leak: Leak, check: fn([u16])) {
+  capsule = Capsule.new(copy cells, leak)
+  rates = plain_rates(cells.size, leak)
+  for years in [0.0, 0.3, 10.0, 20.0, 47.5, 60.0, 70.0, 100.0, 250.0] {
+    readings = capsule.read_after(years)
+    half_lives = F32(years / leak.half_life)
+    for cell, written in cells {
+      if F32(readings[cell]) != (F32(written) * (-half_lives * rates[cell]).exp2()).round() {
+        panic("cell {cell} is misread after {years} years of {leak}")
+      }
+    }
+
+    check(readings)
+  }
+}
+
+fn plain_rates(count: Size, leak: Leak) -> List<F32> {
+  var rng = random.new(leak.seed), rates = List<F32>()
+  while rates.size < count {
+    (first, second) = rng.normal32_pair()
+    rates.extend([(F32(leak.spread) * first).exp(), (F32(leak.spread) * second).exp()])
+  }
+
+  rates
+}
+
+fn check_decoding(message: [u8], cells: [u16], readings: [u16]) {
+  expected = plain_outcome(cells, readings)
+  decoded = rankcode.decode(readings) catch e {
+    if expected != :refused(e) { panic("expected {expected}, but {e}") }
+    return
+  }
+
+  if expected != :recovered(decoded.corrected_groups) or decoded.message != message {
+    panic("expected {expected}, but {decoded.corrected_groups} groups were corrected")
+  }
+}
+
+fn plain_outcome(cells: [u16], readings: [u16]) -> Outcome {
+  var corrected = 0, is_changed = false
+  for index in 0..readings.size / group.size {
+    reading = group.read(rankcode.group_at(readings, index))
+    if reading is :corrected(_) { corrected += 1 }
+    match reading {
+      :intact(value) | :corrected(value) =>
+        is_changed |= group.write(value) != rankcode.group_at(cells, index)
+      :unreadable => return :refused(:unreadable_group(index))
+    }
+  }
+
+  if is_changed { :refused(:bad_checksum) } else { :recovered(corrected) }
+}

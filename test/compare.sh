@@ -1,0 +1,8 @@
+#!/bin/sh
+# The other tests run on development builds, which have no vector instructions. This one compares
+# the optimized code with plain loops, with AVX-512 and without.
+set -e
+stet build bench/compare.stet -o tmp/compare
+tmp/compare
+stet build bench/compare.stet -o tmp/compare --no-avx512
+tmp/compare

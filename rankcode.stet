@@ -23,6 +23,8 @@ const groups_per_job = 64 * block.groups
 // Memory is asked for this far ahead, a cache line at a time.
 const blocks_ahead = 4
 
+type JobCount = Int where 0 <= it <= groups_per_job
+
 pub data Decoded {
   message: List<u8>,
   corrected_groups: Size,  // How many groups had a swap, which shows how worn the cells are.
@@ -67,7 +69,7 @@ pub fn encode(message: [u8]) -> List<u16> {
 // they can be on any scale.
 pub fn decode(cells: [u16]) -> Decoded fails Damaged {
   tested claim same as plain_decode
-  tested claim never panics
+  claim never panics
 
   if cells.size % group.size != 0 { fail :partial_group }
 
@@ -77,6 +79,9 @@ pub fn decode(cells: [u16]) -> Decoded fails Damaged {
   var bytes = List<u8>(), corrected_groups = 0, start = 0
   bytes.reserve_exact(groups * bytes_per_group)
   while start < groups {
+    invariant bytes.size == start * bytes_per_group
+      and 0 <= corrected_groups <= block.groups * start
+
     end = min(groups, max(groups_per_job, 16 * start))
     bytes.grow_to(end * bytes_per_group, 0)
     corrected_groups += read_stretch(cells, start, edit bytes[start * bytes_per_group..])
@@ -98,26 +103,46 @@ simd fn write_blocks(bytes: [u8], edit cells: [u16]) {
 
 // Fills `bytes` from the groups that start at `first`, and returns how many were corrected.
 fn read_stretch(cells: [u16], first: Size, edit bytes: [u8]) -> Size fails Damaged {
+  require bytes.size % bytes_per_group == 0
+  require first + bytes.size / bytes_per_group <= cells.size / group.size
+  claim never panics
+
+  // This loose bound is only to show that the count can't overflow.
+  claim if succeeds { result <= block.groups * (bytes.size / bytes_per_group) }
+
   job_size = groups_per_job * bytes_per_group
   if bytes.size <= job_size { return read_groups(cells, first, edit bytes) }
 
-  var corrected = List.filled(bytes.size.ceil_div(job_size), 0)
+  var corrected = List<JobCount>.filled(bytes.size.ceil_div(job_size), 0)
   parallel.each_index(corrected.size, job => {
     corrected[job] =
       read_groups(cells, first + job * groups_per_job, edit bytes.chunk_up_to(job, job_size))
   })
 
-  corrected.sum()
+  var total = 0
+  for job, count in corrected {
+    invariant 0 <= total <= job * groups_per_job
+
+    total += count
+  }
+
+  total
 }
 
 // The same, on one core.
 simd fn read_groups(cells: [u16], first: Size, edit bytes: [u8]) -> Size fails Damaged {
-  simd512.enable()
+  require bytes.size % bytes_per_group == 0
+  require first + bytes.size / bytes_per_group <= cells.size / group.size
+  claim never panics
+  claim if succeeds { result <= bytes.size.ceil_div(block.bytes) * block.groups }
 
+  simd512.enable()
   var corrected = 0
   blocks = bytes.size / block.bytes
   run = cells[first * group.size..][..bytes.size / bytes_per_group * group.size]
   for at in 0..blocks {
+    invariant 0 <= corrected <= at * block.groups
+
     for line in 0..block.cells by 32 { run.prefetch((at + blocks_ahead) * block.cells + line) }
     for line in 0..block.bytes by 64 { bytes.prefetch((at + blocks_ahead) * block.bytes + line) }
 
@@ -151,7 +176,8 @@ inline fn read_block(charges: [u16], first: Size, edit bytes: [u8]) -> Size fail
 
 // Corrects the groups of a block that the mask `worn` picks out, one at a time.
 fn mend(charges: [u16], first: Size, worn: u32, edit bytes: [u8]) fails Damaged {
-  require charges.size == block.cells, bytes.size == block.bytes
+  require charges.size == block.cells, bytes.size == block.bytes, first < 1 << 48
+  claim never panics
 
   hint.no_inline()
   for index in 0..block.groups {

@@ -100,6 +100,7 @@ inline fn ranks_for(digits: Digits) -> Digits {
     var rank = [u16(0); groups]
     for k in 0..groups { rank[k] = digits[cell][k] }
     for later in cell + 1..group.size {
+      // This shows a build that no guard is needed, so that the loop can be a vector operation.
       invariant every k in 0..groups { rank[k] < later }
 
       for k in 0..groups { rank[k] += u16(rank[k] >= digits[later][k]) }
@@ -116,6 +117,7 @@ inline fn inversions(charges: Rows) -> Digits {
   for cell in 1..group.size {
     var counts = [u16(0); groups]
     for earlier in 0..cell {
+      // As in `ranks_for`, this keeps a guard out of the loop.
       invariant every k in 0..groups { counts[k] <= earlier }
 
       for k in 0..groups { counts[k] += u16(charges[earlier][k] < charges[cell][k]) }

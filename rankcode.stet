@@ -120,11 +120,7 @@ fn read_stretch(cells: [u16], first: Size, edit bytes: [u8]) -> Size fails Damag
   })
 
   var total = 0
-  for job, count in corrected {
-    invariant 0 <= total <= job * groups_per_job
-
-    total += count
-  }
+  for count in corrected { total += count }
 
   total
 }

@@ -45,16 +45,30 @@ The emptiest cell starts at 5154, so by year 40 every cell is below every level 
 - **Ties.** Of two equal readings, the earlier cell counts as the fuller. So a tie between two neighbours costs at most the group's one swap.
 - **The checksum.** Two swaps in a group can pass for one swap of another value, so a CRC-64 covers the whole message (frame.stet). Random damage has about one chance in 2^64 of matching it. It doesn't stop forgery.
 - **The leak.** Each charge decays exponentially, at a rate drawn from a log-normal distribution, and is read to the nearest whole number. By default the half-life is 10 years, and the rates differ by 1%.
-- **Speed.** On one core of an x86-64 server, a megabyte takes about 11 ms to encode, 30 ms to age and 13 ms to decode.
+
+## Speed
+bench/lifetime.stet encodes and seals a megabyte, and then reads and decodes it at every tenth year from 0 to 100. On an x86-64 server with AVX-512, that takes about 10 ms on four cores or 30 ms on one, and 28 MB.
+
+| Step | On four cores | How |
+|-|-|-|
+| `encode` | 0.45 ms | 32 groups at a time, one in each lane of a vector (block.stet) |
+| `Capsule.new` | 1.9 ms | Each core leaps to its own part of the seed's sequence (draw.stet) |
+| `read_after` | 0.45 ms | A polynomial settles nearly every reading, and `exp2` does the rest (drain.stet) |
+| `decode` | 0.3 ms | As `encode`, and then the worn groups one at a time |
+
+Large inputs use every core, unless `STET_CORES` sets a limit. The results don't depend on the cores or the processor. A capsule takes 4 bytes a cell, or 6 if it has charges that `encode` doesn't write. With a spread of several percent, a reading takes up to four times as long.
 
 ## What's proved
-- If in each group at most one pair of cells is swapped or tied, and the rest are still in order, `decode` succeeds and returns exactly the message that was encoded. That holds for any message and any amount of draining, with a swap in every group or in none.
-- A group whose cells are all still in order is read as intact, with the value that was written.
-- `decode` returns a message only if it matches the checksum that was read with it. That's checked on every call, and the proof shows that nothing gets around the check.
+- A group in which at most one pair of cells is swapped or tied, and the rest are still in order, gives `group.read` the value that was written. If they're all in order, it's read as intact.
 - No readings make `decode` panic, short of running out of memory.
 
+The next two are proved of the plain versions of `encode` and `decode`, in plain.stet. That the fast ones, which you call, give the same results is only tested.
+- If in each group at most one pair of cells is swapped or tied, and the rest are still in order, decoding succeeds and returns exactly the message that was encoded. That holds for any message and any amount of draining, with a swap in every group or in none.
+- Decoding returns a message only if it matches the checksum that was read with it. That's checked on every call, and the proof shows that nothing gets around the check.
+
 ## What's only tested
+- That `encode` and `decode` agree with their plain versions, and that a capsule reads exactly as a plain simulation does. test/compare.sh also checks optimized builds on whole megabytes, with AVX-512 and without.
 - That heavier damage is refused: two swaps in a group, many random swaps, cells that have drained flat, and groups that are missing or moved. No checksum can promise that for all damage.
 - The count of corrected groups, which failure is reported, and the way a tie is read. A group's reader is compared with a plain version.
-- The simulation: its half-life and spread, that a seed repeats, and that a cell's charge never rises with age. That no reading exceeds what was written is also checked on every call.
-- The speed, by test/megabyte.stet.
+- The simulation: its half-life and spread, that a seed repeats, that no reading exceeds what was written, and that a cell's charge never rises with age.
+- That a megabyte takes no more than seconds, by test/megabyte.stet.

@@ -1,4 +1,4 @@
-// Draws each cell's rate of leaking.
+// Seals cells, by drawing each one's rate of leaking.
 //
 // The rates are those of one generator that's asked for a pair of normal numbers for each two cells
 // in turn. Two facts about that generator, xoshiro256**, let many cells be done at once:

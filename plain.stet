@@ -91,7 +91,8 @@ spec fn bytes_in(cells: [u16]) -> [u8] {
 }
 
 // The whole promise: if at most one pair of cells in each group is swapped or tied, then however
-// far they've drained, decoding succeeds and gives the message that was written.
+// far they've drained, decoding succeeds and gives the message that was written. It carries over
+// to `encode` and `decode` by their `same as` claims, which are only tested so far.
 pub proof fn message_survives(message: [u8], readings: [u16]) {
   require readings.size == plain_encode(message).size
   require every index in 0..readings.size / group.size {

@@ -4,7 +4,8 @@
 //     decoded = rankcode.decode(cells.map(charge => charge / 100))
 //
 // The message is given a checksum (frame.stet), and each 3 bytes of that become a group of 12 cells
-// (group.stet), which survives one swap of neighbours in rank.
+// (group.stet), which survives one swap of neighbours in rank. Groups are handled 32 at a time
+// (block.stet), on every core, with the same results as the plain loops in plain.stet.
 
 pub module
 

@@ -11,7 +11,6 @@ pub module
 
 part plain
 
-import hint
 import parallel
 import cpu/simd512
 import ./block
@@ -176,7 +175,6 @@ fn mend(charges: [u16], first: Size, worn: u32, edit bytes: [u8]) fails Damaged 
   require charges.size == block.cells, bytes.size == block.bytes, first < 1 << 48
   claim never panics
 
-  hint.no_inline()
   for index in 0..block.groups {
     if (worn >> index) & 1 == 0 { continue }
     value = match group.read(group_at(charges, index)) {

@@ -17,8 +17,9 @@ import ./block
 import ./frame { bytes_per_group }
 import ./group
 
-// A core takes this many groups at a time, which is a few microseconds' work.
-const groups_per_job = 64 * block.groups
+// A core takes this many blocks at a time, which is a few microseconds' work.
+const blocks_per_job = 64
+const groups_per_job = blocks_per_job * block.groups
 
 // Memory is asked for this far ahead, a cache line at a time.
 const blocks_ahead = 4
@@ -125,64 +126,59 @@ fn read_stretch(cells: [u16], first: Size, edit bytes: [u8]) -> Size fails Damag
   total
 }
 
-// The same, on one core.
-simd fn read_groups(cells: [u16], first: Size, edit bytes: [u8]) -> Size fails Damaged {
-  require bytes.size % bytes_per_group == 0
+// The same, for one job.
+fn read_groups(cells: [u16], first: Size, edit bytes: [u8]) -> Size fails Damaged {
+  require bytes.size % bytes_per_group == 0, bytes.size <= groups_per_job * bytes_per_group
   require first + bytes.size / bytes_per_group <= cells.size / group.size
   claim never panics
-  claim if succeeds { result <= bytes.size.ceil_div(block.bytes) * block.groups }
+  claim if succeeds { result <= bytes.size / bytes_per_group }
 
-  simd512.enable()
-  var corrected = 0
-  blocks = bytes.size / block.bytes
-  run = cells[first * group.size..][..bytes.size / bytes_per_group * group.size]
-  for at in 0..blocks {
-    invariant 0 <= corrected <= at * block.groups
+  groups = bytes.size / bytes_per_group
+  var worn = [u32(0); blocks_per_job], corrected = 0
+  read_blocks(cells[first * group.size..][..groups * group.size], edit bytes, edit worn)
+  for start in 0..groups by block.groups {
+    invariant 0 <= corrected <= min(start, groups)
 
-    for line in 0..block.cells by 32 { run.prefetch((at + blocks_ahead) * block.cells + line) }
-    for line in 0..block.bytes by 64 { bytes.prefetch((at + blocks_ahead) * block.bytes + line) }
+    mask = worn[start / block.groups]
+    if mask == 0 { continue }
+    for index in start..min(start + block.groups, groups) {
+      invariant 0 <= corrected <= index
 
-    corrected += read_block(
-      run.chunk(at, block.cells),
-      first + at * block.groups,
-      edit bytes.chunk(at, block.bytes),
-    )
-  }
+      if (mask >> (index - start)) & 1 == 0 { continue }
+      value = match group.read(group_at(cells, first + index)) {
+        :intact(value) | :corrected(value) => value
+        :unreadable => fail :unreadable_group(first + index)
+      }
 
-  // The last few groups are padded with flat ones, which read as intact.
-  rest = run[blocks * block.cells..]
-  if not rest.is_empty() {
-    var padded = [u16(0); block.cells], padded_bytes = [u8(0); block.bytes]
-    padded[..rest.size].copy_from(rest)
-    corrected += read_block(padded, first + blocks * block.groups, edit padded_bytes)
-    bytes[blocks * block.bytes..].copy_from(padded_bytes[..bytes.size % block.bytes])
+      bytes.chunk(index, bytes_per_group).copy_from(u32(value).le_bytes()[..bytes_per_group])
+      corrected += 1
+    }
   }
 
   corrected
 }
 
-// The same, for the cells of one block.
-inline fn read_block(charges: [u16], first: Size, edit bytes: [u8]) -> Size fails Damaged {
-  require charges.size == block.cells, bytes.size == block.bytes
-
-  worn = block.read(charges, edit bytes)
-  if worn != 0 { mend(charges, first, worn, edit bytes) }
-  Int(worn.count_ones())
-}
-
-// Corrects the groups of a block that the mask `worn` picks out, one at a time.
-fn mend(charges: [u16], first: Size, worn: u32, edit bytes: [u8]) fails Damaged {
-  require charges.size == block.cells, bytes.size == block.bytes, first < 1 << 48
+// Reads the groups that are intact, and gives each block a mask of the others. Those are left to
+// the caller, since scalar code in this loop would keep it from getting the widest vectors.
+simd fn read_blocks(cells: [u16], edit bytes: [u8], edit worn: [u32; blocks_per_job]) {
+  require bytes.size <= blocks_per_job * block.bytes, cells.size == 4 * bytes.size
   claim never panics
 
-  for index in 0..block.groups {
-    if (worn >> index) & 1 == 0 { continue }
-    value = match group.read(group_at(charges, index)) {
-      :intact(value) | :corrected(value) => value
-      :unreadable => fail :unreadable_group(first + index)
-    }
+  simd512.enable()
+  blocks = bytes.size / block.bytes
+  for at in 0..blocks {
+    for line in 0..block.cells by 32 { cells.prefetch((at + blocks_ahead) * block.cells + line) }
+    for line in 0..block.bytes by 64 { bytes.prefetch((at + blocks_ahead) * block.bytes + line) }
+    worn[at] = block.read(cells.chunk(at, block.cells), edit bytes.chunk(at, block.bytes))
+  }
 
-    bytes.chunk(index, bytes_per_group).copy_from(u32(value).le_bytes()[..bytes_per_group])
+  // The last few groups are padded to make a block.
+  rest = cells[blocks * block.cells..]
+  if not rest.is_empty() {
+    var padded = [u16(0); block.cells], padded_bytes = [u8(0); block.bytes]
+    padded[..rest.size].copy_from(rest)
+    worn[blocks] = block.read(padded, edit padded_bytes)
+    bytes[blocks * block.bytes..].copy_from(padded_bytes[..bytes.size % block.bytes])
   }
 }
 

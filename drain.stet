@@ -5,7 +5,6 @@
 // the same reading, that's the rule's answer too, and only the other cells need the rule itself.
 
 import masks
-import cpu/simd512
 import ./sealed
 
 const lanes = 32
@@ -90,14 +89,12 @@ inline fn Bracket.lower_end(self, rate: F32) -> F32 {
 simd fn read_levels(cells: [sealed.Cell], age: Age, edit out: [u16]) {
   require cells.size == out.size, out.size <= cells_per_job
 
-  simd512.enable()
   read_job(cells, at => sealed.level(cells[at]), age, edit out)
 }
 
 simd fn read_charges(cells: [sealed.Cell], charges: [u16], age: Age, edit out: [u16]) {
   require cells.size == out.size, charges.size == out.size, out.size <= cells_per_job
 
-  simd512.enable()
   read_job(cells, at => F32(charges[at]), age, edit out)
 }
 

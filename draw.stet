@@ -8,7 +8,6 @@
 
 import parallel
 import random { Rng }
-import cpu/simd512
 import ./sealed
 
 const lanes = 32
@@ -53,7 +52,6 @@ pub fn seal(charges: [u16], seed: Int, spread: F32) -> (List<sealed.Cell>, Bool)
 simd fn seal_job(charges: [u16], start: Rng, spread: F32, edit out: [sealed.Cell]) -> Bool {
   require charges.size == out.size
 
-  simd512.enable()
   var rng = copy start
   var words = next_words(edit rng)
   rows = out.size / cells_per_row

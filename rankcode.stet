@@ -12,7 +12,6 @@ pub module
 part plain
 
 import parallel
-import cpu/simd512
 import ./block
 import ./frame { bytes_per_group }
 import ./group
@@ -96,7 +95,6 @@ pub fn decode(cells: [u16]) -> Decoded fails Damaged {
 simd fn write_blocks(bytes: [u8], edit cells: [u16]) {
   require cells.size / block.cells <= bytes.size / block.bytes
 
-  simd512.enable()
   for at in 0..cells.size / block.cells {
     block.write(bytes.chunk(at, block.bytes), edit cells.chunk(at, block.cells))
   }
@@ -164,7 +162,6 @@ simd fn read_blocks(cells: [u16], edit bytes: [u8], edit worn: [u32; blocks_per_
   require bytes.size <= blocks_per_job * block.bytes, cells.size == 4 * bytes.size
   claim never panics
 
-  simd512.enable()
   blocks = bytes.size / block.bytes
   for at in 0..blocks {
     for line in 0..block.cells by 32 { cells.prefetch((at + blocks_ahead) * block.cells + line) }

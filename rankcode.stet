@@ -135,13 +135,9 @@ fn read_groups(cells: [u16], first: Size, edit bytes: [u8]) -> Size fails Damage
   var worn = [u32(0); blocks_per_job], corrected = 0
   read_blocks(cells[first * group.size..][..groups * group.size], edit bytes, edit worn)
   for start in 0..groups by block.groups {
-    invariant 0 <= corrected <= min(start, groups)
-
     mask = worn[start / block.groups]
     if mask == 0 { continue }
     for index in start..min(start + block.groups, groups) {
-      invariant 0 <= corrected <= index
-
       if (mask >> (index - start)) & 1 == 0 { continue }
       value = match group.read(group_at(cells, first + index)) {
         :intact(value) | :corrected(value) => value

@@ -1,3 +1,4 @@
+import crc
 import random
 import ./rankcode
 
@@ -34,6 +35,42 @@ test "the seed decides the rates" {
   first = Capsule.new(cells, Leak { seed: 1 }).read_after(20.0)
   expect Capsule.new(cells, Leak { seed: 1 }).read_after(20.0) == first
   expect Capsule.new(cells, Leak { seed: 2 }).read_after(20.0) != first
+}
+
+// The plain simulation below would change along with `random`, whose documentation lets the last
+// digits of its normal numbers change. These numbers wouldn't, and experiments rely on them.
+test "a seed reads as it always has" {
+  capsule = Capsule.new(rankcode.encode("")[..12], Leak { seed: 7 })
+  expect capsule.read_after(10.0)
+    == [5052, 23_758, 12_313, 29_843, 19_420, 2594, 6201, 3178, 15_684, 7858, 9864, 4081]
+  expect capsule.read_after(60.0) == [161, 706, 389, 909, 643, 84, 180, 93, 544, 244, 313, 136]
+
+  uneven = Capsule.new([65_535, 40_000, 1000, 7, 0], Leak { half_life: 3.0, spread: 1.0, seed: -1 })
+  expect uneven.read_after(2.5) == [21_788, 6971, 408, 6, 0]
+}
+
+// There are enough cells here that a change in the rates' last digits would move some reading.
+test "a seed reads as it always has, across several jobs" {
+  message = List.filled_by(10_001, at => u8.wrap(at * at / 7 + at))
+  capsule = Capsule.new(rankcode.encode(message), Leak { seed: 2077 })
+  expect checksum_of(capsule.read_after(10.0)) == 0xe3c0_4232_2b76_5b44
+  expect checksum_of(capsule.read_after(60.0)) == 0x7a66_dc03_0151_8212
+}
+
+fn checksum_of(readings: [u16]) -> u64 {
+  crc.crc64(0, readings.flat_map(reading => copy reading.le_bytes()[..]))
+}
+
+test "a cell's rate doesn't depend on the other cells" (
+  first: List<u16>,
+  rest: List<u16>,
+  seed: Int,
+) {
+  whole = Capsule.new(first + rest, Leak { seed }).read_after(10.0)
+  expect Capsule.new(first, Leak { seed }).read_after(10.0) == whole[..first.size]
+
+  blanked = Capsule.new(first.map(_ => u16(0)) + rest, Leak { seed }).read_after(10.0)
+  expect blanked[first.size..] == whole[first.size..]
 }
 
 test "the readings show the half-life and the spread that were asked for" {

@@ -2,6 +2,7 @@
 
 ## Open questions about the spec
 - The spec says that one adjacent swap in each group is *always* corrected, and leaves ties to the builder. A tie between two neighbours is taken to use up that group's one swap, whether or not it's read the right way round. So nothing is promised for a group that has both a tie and a swap.
+- A group that no single swap explains is refused, and nothing is guessed. A guess from the weighted sum alone would sometimes be right, as when three cells in a row have reversed. In a trial that would have saved 5 more worn letters for every 16,000 that were read, but `unreadable_group` would then miss many groups that are beyond the code.
 - The checksum is taken to guard against leaks and accidents, and not against someone who forges a capsule.
 
 ## Rules that must always hold

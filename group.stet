@@ -43,7 +43,10 @@ pub type Value = Int where 0 <= it < 1 << 24
 
 // Two or more swaps can look like one swap of another value, or like none. Only the checksum of the
 // whole message can tell.
-pub type Reading = intact(Value) | corrected(Value) | unreadable
+pub type Reading =
+  | intact(Value)     // The cells rank as that value's do.
+  | corrected(Value)  // They would if two neighbours in rank traded places.
+  | unreadable        // No value is that close.
 
 type Digits = [u8; size]
 type Ranks = [u8; lanes]  // The emptiest cell has rank 0.
@@ -52,32 +55,64 @@ type Ranks = [u8; lanes]  // The emptiest cell has rank 0.
 pub inline fn write(value: Value) -> Charges { charges_for(codeword(value)) }
 
 // Returns the value that's stored in the order of these charges, undoing one adjacent swap.
-pub inline fn read(charges: Charges) -> Reading { decode(inversions(charges)) }
-
-inline fn decode(digits: Digits) -> Reading {
+pub inline fn read(charges: Charges) -> Reading {
   // The digits can count a little past 24 bits, but those orders are never written.
+  digits = inversions(charges)
   syndrome = weighted_sum(digits) % modulus
   if syndrome == 0 {
     return :intact(Value.of(number_in(digits)) else return :unreadable)
   }
 
-  mended = undo_swap(digits, syndrome) else return :unreadable
+  mended = undo_swap(charges, digits, syndrome) else return :unreadable
   :corrected(Value.of(number_in(mended)) else return :unreadable)
 }
 
 // Returns none if no single swap could have led to these digits.
-fn undo_swap(digits: Digits, syndrome: Int) -> Digits? {
+fn undo_swap(charges: Charges, digits: Digits, syndrome: Int) -> Digits? {
   require 0 < syndrome < modulus
+  proved require every cell in 0..size { digits[cell] == emptier_before(charges, cell) }
 
   if syndrome == modulus / 2 { return none }
   has_risen = syndrome < modulus / 2
-  cell = cell_of_weight[if has_risen { syndrome } else { modulus - syndrome }]
-  digit = Int(digits[cell]) + if has_risen { -1 } else { 1 }
-  if digit < 0 or digit > cell { return none }
+  cell = Int(cell_of_weight[if has_risen { syndrome } else { modulus - syndrome }])
+
+  // Heavier damage can move one digit too. If a swap did, the cell has just passed an earlier one,
+  // which is still its neighbour.
+  if neighbour(charges, cell, has_risen) >= cell { return none }
 
   var mended = digits
-  mended[cell] = u8(digit)
+  mended[cell] = if has_risen { digits[cell] - 1 } else { digits[cell] + 1 }
   mended
+}
+
+// Returns the cell that's next in rank, below this one or above it. If there's none, that's the
+// cell itself.
+inline fn neighbour(charges: Charges, cell: Int, is_downward: Bool) -> Int {
+  require 0 <= cell < size
+  claim 0 <= result < size and are_neighbours(charges, result, cell)
+  claim if result == cell {
+    every other in 0..size {
+      other == cell or is_below(charges, other, cell) != is_downward
+    }
+  } else {
+    is_below(charges, result, cell) == is_downward
+  }
+
+  var nearest = cell, least_gap = Int.max_value()
+  for other in 0..size {
+    drop = height(charges, cell) - height(charges, other)
+    gap = if is_downward { drop } else { -drop }
+    if 0 < gap < least_gap { (nearest, least_gap) = (other, gap) }
+  }
+
+  nearest
+}
+
+// Ranks the cells by their charges, and equal ones with the earlier as the fuller.
+inline fn height(charges: Charges, cell: Int) -> Int {
+  require 0 <= cell < size
+
+  Int(charges[cell]) * size - cell
 }
 
 inline fn codeword(value: Value) -> Digits {
@@ -193,13 +228,61 @@ pub spec fn has_one_swap_at_most(written: Charges, readings: Charges) -> Bool {
   }
 }
 
+// Whether cell `a` ranks below cell `b`. Of two equal cells, the later does.
+pub spec fn is_below(charges: Charges, a: Int, b: Int) -> Bool {
+  0 <= a < size
+    and 0 <= b < size
+    and (charges[a] < charges[b] or (charges[a] == charges[b] and a > b))
+}
+
+// Whether these two cells rank the other way round, and no others do. They have to be neighbours,
+// since a cell that lay between them would have changed places with one of them too.
+pub spec fn differs_only_at(written: Charges, readings: Charges, first: Int, second: Int) -> Bool {
+  every b in 0..size {
+    every a in 0..b {
+      (is_below(written, a, b) != is_below(readings, a, b)) == (a == first and b == second)
+    }
+  }
+}
+
+pub spec fn has_no_swap(written: Charges, readings: Charges) -> Bool {
+  every b in 0..size {
+    every a in 0..b { is_below(written, a, b) == is_below(readings, a, b) }
+  }
+}
+
+pub spec fn has_one_swap(written: Charges, readings: Charges) -> Bool {
+  any second in 0..size {
+    any first in 0..second { differs_only_at(written, readings, first, second) }
+  }
+}
+
+// What each reading means, for any charges at all. So they're unreadable just when no value's cells
+// rank as they do, with one swap or none.
+pub proof fn reading_is_exact(value: Value, readings: Charges) {
+  claim (read(readings) == :intact(value)) == has_no_swap(write(value), readings)
+  claim (read(readings) == :corrected(value)) == has_one_swap(write(value), readings)
+
+  if has_no_swap(write(value), readings) { no_swap_is_intact(value, readings) }
+  if read(readings) == :intact(value) { intact_has_no_swap(value, readings) }
+  if read(readings) == :corrected(value) { corrected_has_one_swap(value, readings) }
+  prove every second in 0..size {
+    every first in 0..second {
+      if differs_only_at(write(value), readings, first, second) {
+        read(readings) == :corrected(value)
+      }
+    }
+  } by {
+    swap_is_corrected(value, readings, first, second)
+  }
+}
+
 // Any draining that keeps the cells in order leaves the value as it was written.
 pub proof fn draining_keeps_the_value(value: Value, readings: Charges) {
   require is_in_order(write(value), readings)
   claim read(readings) == :intact(value)
 
-  every_digit_is_kept(write(value), readings)
-  codeword_decodes(inversions(readings), value)
+  no_swap_is_intact(value, readings)
 }
 
 // One swap or tie is always corrected, however much the cells have drained as well.
@@ -214,7 +297,10 @@ pub proof fn one_swap_is_corrected(value: Value, readings: Charges) {
       }
     }
   } by {
-    one_digit_may_move(write(value), readings, first, second)
-    near_codeword_decodes(codeword(value), value, inversions(readings), second)
+    if is_below(write(value), first, second) == is_below(readings, first, second) {
+      no_swap_is_intact(value, readings)
+    } else {
+      swap_is_corrected(value, readings, first, second)
+    }
   }
 }

@@ -63,29 +63,35 @@ test "damage that no single swap explains is unreadable" {
   expect read(charges_for([0, 1, 2, 3, 0, 0, 0, 0, 0, 0, 0, 0])) == :unreadable
 }
 
-// A plain reader, which shares no code or tables with the real one. It sorts the cells,
-// and finds a correction by trying every digit.
-fn plain_read(charges: [u16]) -> Reading {
-  var digits = List.filled(12, 0)
-  order = List.filled_by(12, cell => cell).sorted_by(cell => (-Int(charges[cell]), cell))
-  for place, cell in order { digits[cell] = order[place..].count(below => below < cell) }
+test "a swap of cells that aren't neighbours is unreadable, even if it moves just one digit" {
+  // Cell 4 lies between cells 2 and 0, so trading those two only changes the digit of cell 2.
+  var charges = write(1)
+  expect order_of(charges)[2..5] == [2, 4, 0]
+  charges.swap(0, 2)
+  expect inversions(charges) == [0, 1, 0, 3, 1, 0, 0, 0, 0, 0, 0, 0]
+  expect read(charges) == :unreadable
+}
 
-  if plain_value(digits) is some(value) { return :intact(value) }
-  for cell in 0..12 {
-    for change in [-1, 1] {
-      var guess = copy digits
-      guess[cell] += change
-      if plain_value(guess) is some(value) { return :corrected(value) }
-    }
+// A plain reader, which shares no code or tables with the real one. It sorts the cells, and finds a
+// correction by trying every swap of neighbours.
+fn plain_read(charges: [u16]) -> Reading {
+  order = List.filled_by(12, cell => cell).sorted_by(cell => (-Int(charges[cell]), cell))
+  if plain_value(order) is some(value) { return :intact(value) }
+  for place in 1..12 {
+    var guess = copy order
+    guess.swap(place - 1, place)
+    if plain_value(guess) is some(value) { return :corrected(value) }
   }
 
   :unreadable
 }
 
-fn plain_value(digits: [Int]) -> Value? {
+fn plain_value(order: [Int]) -> Value? {
+  var digits = List.filled(12, 0)
+  for place, cell in order { digits[cell] = order[place..].count(below => below < cell) }
+
   var sum = 0, number = 0, place_value = 1
   for cell, weight in [0, 1, 2, 6, 3, 4, 5, 7, 8, 9, 10, 11] {
-    if digits[cell] < 0 or digits[cell] > cell { return none }
     sum += weight * digits[cell]
     if cell >= 4 {
       number += place_value * digits[cell]
@@ -105,6 +111,24 @@ test "shuffled charges read as they do for the plain reader" (seed: Int) {
   var rng = random.new(seed), charges = levels
   for _ in 0..20 {
     rng.shuffle(edit charges)
+    expect read(charges) == plain_read(charges)
+  }
+}
+
+test "any two swaps read as they do for the plain reader" (value: Value, first: u8, second: u8) {
+  var charges = write(value)
+  for place in [first % 11, second % 11] {
+    order = order_of(charges)
+    charges.swap(order[place], order[place + 1])
+  }
+
+  expect read(charges) == plain_read(charges)
+}
+
+test "charges with a few ties read as they do for the plain reader" (seed: Int) {
+  var rng = random.new(seed), charges = levels
+  for _ in 0..20 {
+    for edit charge in charges { charge = u16(rng.below(12)) }
     expect read(charges) == plain_read(charges)
   }
 }

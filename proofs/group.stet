@@ -77,22 +77,30 @@ proof fn slotting_extends_ranking(before: Ranks, after: Ranks, digits: Digits, c
   ranked_alike(before, after, cell, rank, rank)
 }
 
-// Reading: a pair that's out of order moves one digit by at most 1, and the sum finds it.
+// Reading: a swap of neighbours moves one digit by 1, and the sum finds it.
 
-proof fn digit_is_kept(written: Charges, readings: Charges, cell: Int) {
-  require are_distinct(written), 0 <= cell < size
-  require every k in 0..cell {
-    keeps_order(written, readings, k, cell) and keeps_order(written, readings, cell, k)
+// Whether no other cell ranks between these two.
+spec fn are_neighbours(charges: Charges, a: Int, b: Int) -> Bool {
+  every k in 0..size {
+    k == a or k == b or is_below(charges, k, a) == is_below(charges, k, b)
   }
-
-  claim emptier_before(readings, cell) == emptier_before(written, cell)
 }
 
-proof fn every_digit_is_kept(written: Charges, readings: Charges) {
-  require are_distinct(written), is_in_order(written, readings)
-  claim every cell in 0..size {
-    emptier_before(readings, cell) == emptier_before(written, cell)
-  }
+// Whether these are the digits that the readings would have if two cells traded places again.
+spec fn undoes_swap(digits: Digits, readings: Charges, first: Int, second: Int) -> Bool {
+  0 <= first < second < size
+    and are_neighbours(readings, first, second)
+    and (every cell in 0..size {
+      cell == second or digits[cell] == emptier_before(readings, cell)
+    })
+    and digits[second]
+      == emptier_before(readings, second) + if is_below(readings, first, second) { -1 } else { 1 }
+}
+
+proof fn digit_is_kept(written: Charges, readings: Charges, cell: Int) {
+  require 0 <= cell < size
+  require every k in 0..cell { is_below(written, k, cell) == is_below(readings, k, cell) }
+  claim emptier_before(readings, cell) == emptier_before(written, cell)
 }
 
 proof fn counts_nearly_agree(xs: [u16], ys: [u16], x_limit: u16, y_limit: u16, at: Int) {
@@ -106,15 +114,18 @@ proof fn counts_nearly_agree(xs: [u16], ys: [u16], x_limit: u16, y_limit: u16, a
   }
 }
 
-proof fn one_digit_may_move(written: Charges, readings: Charges, first: Int, second: Int) {
-  require are_distinct(written), is_in_order_but(written, readings, first, second)
-  claim -1 <= emptier_before(readings, second) - emptier_before(written, second) <= 1
-  claim every cell in 0..size {
+proof fn swap_moves_one_digit(value: Value, readings: Charges, first: Int, second: Int) {
+  require 0 <= first < second < size, differs_only_at(write(value), readings, first, second)
+  claim undoes_swap(codeword(value), readings, first, second)
+
+  spec written = write(value)
+  prove are_neighbours(readings, first, second)
+  prove every cell in 0..size {
     if cell != second {
       emptier_before(readings, cell) == emptier_before(written, cell)
     }
   } by {
-    if cell != second { digit_is_kept(written, readings, cell) }
+    digit_is_kept(written, readings, cell)
   }
 
   counts_nearly_agree(
@@ -126,23 +137,174 @@ proof fn one_digit_may_move(written: Charges, readings: Charges, first: Int, sec
   )
 }
 
-proof fn codeword_decodes(digits: Digits, value: Value) {
-  require is_codeword(digits, value)
-  claim decode(digits) == :intact(value)
+proof fn sum_finds_the_swap(
+  digits: Digits,
+  value: Value,
+  readings: Charges,
+  first: Int,
+  second: Int,
+) {
+  require is_codeword(digits, value), undoes_swap(digits, readings, first, second)
+  claim read(readings) == :corrected(value)
+
+  spec found = inversions(readings)
+  spec has_risen = is_below(readings, first, second)
+  prove neighbour(readings, second, has_risen) == first
+  prove sum_of(found)
+      == sum_of(digits) + if has_risen { weights[second] } else { -weights[second] } by {
+    cases second
+  }
+
+  prove sum_of(found) % modulus
+    == if has_risen { weights[second] } else { modulus - weights[second] }
+  prove undo_swap(readings, found, sum_of(found) % modulus) == digits
 }
 
-proof fn moved_digit_decodes(written: Digits, value: Value, digits: Digits, moved: Int) {
-  require is_codeword(written, value), 1 <= moved < size
-  require every cell in 0..size { cell == moved or digits[cell] == written[cell] }
-  require digits[moved] == written[moved] + 1 or digits[moved] + 1 == written[moved]
-  claim decode(digits) == :corrected(value)
+proof fn no_swap_is_intact(value: Value, readings: Charges) {
+  require has_no_swap(write(value), readings)
+  claim read(readings) == :intact(value)
+
+  prove every cell in 0..size { inversions(readings)[cell] == codeword(value)[cell] } by {
+    digit_is_kept(write(value), readings, cell)
+  }
 }
 
-proof fn near_codeword_decodes(written: Digits, value: Value, digits: Digits, moved: Int) {
-  require is_codeword(written, value), 1 <= moved < size
-  require every cell in 0..size { cell == moved or digits[cell] == written[cell] }
-  require -1 <= digits[moved] - written[moved] <= 1
-  claim decode(digits) == :intact(value) or decode(digits) == :corrected(value)
+proof fn swap_is_corrected(value: Value, readings: Charges, first: Int, second: Int) {
+  require 0 <= first < second < size, differs_only_at(write(value), readings, first, second)
+  claim read(readings) == :corrected(value)
 
-  if digits[moved] != written[moved] { moved_digit_decodes(written, value, digits, moved) }
+  swap_moves_one_digit(value, readings, first, second)
+  sum_finds_the_swap(codeword(value), value, readings, first, second)
+}
+
+// The other way: a value has only one codeword, and its digits have only one order.
+
+proof fn codeword_is_unique(a: Digits, b: Digits, value: Int) {
+  require is_codeword(a, value), is_codeword(b, value)
+  claim a == b
+
+  prove a[4] == b[4]
+  prove a[5] == b[5]
+  prove a[6] == b[6]
+  prove a[7] == b[7]
+  prove a[8] == b[8]
+  prove a[9] == b[9]
+  prove a[10] == b[10]
+  prove a[11] == b[11]
+  prove a[1] + 2 * a[2] + 6 * a[3] == b[1] + 2 * b[2] + 6 * b[3]
+}
+
+// How many items are under the limit, apart from the one at `skipped` if there is one.
+spec fn count_but(xs: [u16], limit: u16, skipped: Int) -> Int {
+  xs.count(x => x < limit) - Int(0 <= skipped < xs.size and xs[skipped] < limit)
+}
+
+proof fn subset_counts_less(xs: [u16], ys: [u16], x_limit: u16, y_limit: u16, skipped: Int) {
+  require xs.size == ys.size
+  require every i in 0..xs.size { i == skipped or xs[i] >= x_limit or ys[i] < y_limit }
+  claim count_but(xs, x_limit, skipped) <= count_but(ys, y_limit, skipped)
+  claim if count_but(xs, x_limit, skipped) == count_but(ys, y_limit, skipped) {
+    every i in 0..xs.size { i == skipped or (xs[i] < x_limit) == (ys[i] < y_limit) }
+  }
+
+  if xs.size > 0 {
+    subset_counts_less(xs[..xs.size - 1], ys[..ys.size - 1], x_limit, y_limit, skipped)
+  }
+}
+
+// If the cells before this one rank alike, the ones below it are the emptiest few of them on both
+// sides, so their number says which they are.
+proof fn digit_fixes_rank(written: Charges, readings: Charges, cell: Int, first: Int, second: Int) {
+  require 0 <= cell < size, 0 <= first <= second < size, are_neighbours(readings, first, second)
+  require every b in 0..cell {
+    every a in 0..b {
+      (is_below(written, a, b) != is_below(readings, a, b)) == (a == first and b == second)
+    }
+  }
+
+  require emptier_before(written, cell)
+    == emptier_before(readings, cell)
+      + if cell != second or first == second {
+        0
+      } else if is_below(readings, first, second) {
+        -1
+      } else {
+        1
+      }
+
+  claim every a in 0..cell {
+    (is_below(written, a, cell) != is_below(readings, a, cell)) == (a == first and cell == second)
+  }
+
+  spec (xs, ys) = (written[..cell], readings[..cell])
+  spec skipped = if cell == second { first } else { -1 }
+  prove every a in 0..cell {
+    every b in 0..cell {
+      a == skipped
+        or b == skipped
+        or not (written[a] < written[cell] <= written[b]
+          and readings[b] < readings[cell] <= readings[a])
+    }
+  }
+
+  if every k in 0..cell {
+    k == skipped or written[k] >= written[cell] or readings[k] < readings[cell]
+  } {
+    subset_counts_less(xs, ys, written[cell], readings[cell], skipped)
+  }
+
+  if every k in 0..cell {
+    k == skipped or readings[k] >= readings[cell] or written[k] < written[cell]
+  } {
+    subset_counts_less(ys, xs, readings[cell], written[cell], skipped)
+  }
+}
+
+// With `first` the same as `second`, that's no swap.
+proof fn digits_fix_order(written: Charges, readings: Charges, first: Int, second: Int) {
+  require 0 <= first <= second < size, are_neighbours(readings, first, second)
+  require every cell in 0..size {
+    emptier_before(written, cell)
+      == emptier_before(readings, cell)
+        + if cell != second or first == second {
+          0
+        } else if is_below(readings, first, second) {
+          -1
+        } else {
+          1
+        }
+  }
+
+  claim differs_only_at(written, readings, first, second)
+
+  prove every b in 0..size {
+    every a in 0..b {
+      (is_below(written, a, b) != is_below(readings, a, b)) == (a == first and b == second)
+    }
+  } by {
+    digit_fixes_rank(written, readings, b, first, second)
+  }
+}
+
+proof fn intact_has_no_swap(value: Value, readings: Charges) {
+  require read(readings) == :intact(value)
+  claim has_no_swap(write(value), readings)
+
+  codeword_is_unique(inversions(readings), codeword(value), value)
+  digits_fix_order(write(value), readings, 0, 0)
+}
+
+proof fn corrected_has_one_swap(value: Value, readings: Charges) {
+  require read(readings) == :corrected(value)
+  claim has_one_swap(write(value), readings)
+
+  spec syndrome = sum_of(inversions(readings)) % modulus
+  spec second = cell_of_weight[min(syndrome, modulus - syndrome)]
+  spec first = neighbour(readings, second, syndrome < modulus / 2)
+  if undo_swap(readings, inversions(readings), syndrome) is some(mended) {
+    prove undoes_swap(mended, readings, first, second)
+    prove sum_of(mended) % modulus == 0 by { cases second }
+    codeword_is_unique(mended, codeword(value), value)
+    digits_fix_order(write(value), readings, first, second)
+  }
 }

@@ -3,6 +3,8 @@
 // A *row* is a vector with a lane for each group. The cells are first shuffled so that row c has
 // cell c of every group, and then each step of the code is one operation on whole rows.
 
+part proofs/block
+
 import masks
 import ./frame { bytes_per_group }
 import ./group { levels, modulus, weights }
@@ -41,21 +43,41 @@ pub inline fn write(message: [u8], edit out: [u16]) {
 // nothing, and are left for `group.read` to work out.
 pub inline fn read(charges: [u16], edit out: [u8]) -> u32 {
   require charges.size == cells, out.size == bytes
+  claim never panics
+  claim every k in 0..groups {
+    group.is_screened(group.charges_at(charges, k), frame.number_at(out, k), is_worn(result, k))
+  }
 
-  digits = inversions(rows_of(charges))
+  rows = rows_of(charges)
+  digits = inversions(rows)
   sums = weighted_sums(digits)
 
   var values = [u32(0); groups]
   for k in 0..groups {
+    invariant every done in 0..k { values[done] == group.number_of(lane(digits, done)) }
+
     low = digits[4][k] + 5 * (digits[5][k] + 6 * (digits[6][k] + 7 * digits[7][k]))
     high = digits[8][k] + 9 * (digits[9][k] + 10 * (digits[10][k] + 11 * digits[11][k]))
     values[k] = u32(low) + high_place * u32(high)
   }
 
   for k in 0..groups {
+    invariant every done in 0..k { frame.number_at(out, done) == values[done] % (1 << 24) }
+
     out[3 * k] = u8(values[k] & 255)
     out[3 * k + 1] = u8((values[k] >> 8) & 255)
     out[3 * k + 2] = u8((values[k] >> 16) & 255)
+  }
+
+  prove every k in 0..groups {
+    group.is_screened(
+      group.charges_at(charges, k),
+      frame.number_at(out, k),
+      sums[k] % modulus != 0 or values[k] >= 1 << 24,
+    )
+  } by {
+    prove column(rows, k) == group.charges_at(charges, k)
+    group.digits_tell_if_intact(group.charges_at(charges, k), lane(digits, k))
   }
 
   masks.bitmask_x32(k => sums[k] % modulus != 0) | masks.bitmask_x32(k => values[k] >= 1 << 24)
@@ -113,12 +135,27 @@ inline fn ranks_for(digits: Digits) -> Digits {
 }
 
 inline fn inversions(charges: Rows) -> Digits {
+  claim every cell in 0..group.size {
+    every k in 0..groups {
+      result[cell][k] == group.emptier_before(column(charges, k), cell)
+    }
+  }
+
   var digits: Digits = [[0; groups]; group.size]
   for cell in 1..group.size {
+    invariant every done in 0..cell {
+      every k in 0..groups {
+        digits[done][k] == group.emptier_before(column(charges, k), done)
+      }
+    }
+
     var counts = [u16(0); groups]
     for earlier in 0..cell {
       // As in `ranks_for`, this keeps a guard out of the loop.
       invariant every k in 0..groups { counts[k] <= earlier }
+      invariant every k in 0..groups {
+        counts[k] == count_below(column(charges, k), earlier, charges[cell][k])
+      }
 
       for k in 0..groups { counts[k] += u16(charges[earlier][k] < charges[cell][k]) }
     }
@@ -130,8 +167,12 @@ inline fn inversions(charges: Rows) -> Digits {
 }
 
 inline fn weighted_sums(digits: Digits) -> Row {
+  claim every k in 0..groups { result[k] == group.sum_of(lane(digits, k)) }
+
   var sums = [u16(0); groups]
   for cell in 1..group.size {
+    invariant every k in 0..groups { sums[k] == sum_before(digits, k, cell) }
+
     for k in 0..groups { sums[k] += u16(weights[cell]) * digits[cell][k] }
   }
 
@@ -143,13 +184,25 @@ inline fn weighted_sums(digits: Digits) -> Row {
 // of those into three, and only then split.
 inline fn rows_of(charges: [u16]) -> Rows {
   require charges.size == cells
+  claim every r in 0..group.size {
+    every k in 0..groups { result[r][k] == charges[k * group.size + r] }
+  }
 
   var rows = no_rows
   for r in 0..group.size {
     for k in 0..groups { rows[r][k] = charges[r * groups + k] }
   }
 
+  prove every at in 0..cells { nth(rows, at) == charges[at] }
   pairs = deal_pairs(deal_pairs(rows, 2), 3)
+  prove every r in 0..group.size {
+    every k in 0..groups {
+      nth(pairs, (r - r % 2) * groups + 2 * k + r % 2) == charges[k * group.size + r]
+    }
+  } by {
+    cases r
+  }
+
   for r in 0..group.size {
     for k in 0..groups { rows[r][k] = item(pairs, r - r % 2, 2 * k + r % 2) }
   }
@@ -158,6 +211,11 @@ inline fn rows_of(charges: [u16]) -> Rows {
 }
 
 inline fn deal_pairs(rows: Rows, piles: Int) -> Rows {
+  proved require piles == 2 or piles == 3
+  claim every r in 0..group.size {
+    every k in 0..groups { result[r][k] == nth(rows, dealt_from(r * groups + k, piles)) }
+  }
+
   var dealt = no_rows
   for r in 0..group.size {
     (pile, place) = (r / (group.size / piles), r % (group.size / piles))
@@ -202,6 +260,8 @@ inline fn merge_three(piles: Rows) -> Rows {
 
 // Counts `at` lanes from the start of a row, through the next two if need be.
 inline fn item(rows: Rows, row: Int, at: Int) -> u16 {
+  claim if 0 <= at < 3 * groups { result == nth(rows, row * groups + at) }
+
   if at < groups {
     rows[row][at]
   } else if at < 2 * groups {
@@ -216,3 +276,6 @@ spec fn fit_their_cells(digits: Digits) -> Bool {
     every k in 0..groups { digits[cell][k] <= cell }
   }
 }
+
+// Whether a mask from `read` marks a group.
+pub spec fn is_worn(mask: u32, k: Int) -> Bool { 0 <= k < groups and (mask >> k) & 1 == 1 }

@@ -68,3 +68,9 @@ pub spec fn is_sound(frame: [u8]) -> Bool {
 pub spec fn holds(frame: [u8], message: [u8]) -> Bool {
   is_sound(frame) and message == frame[..frame.size - 9 - frame[frame.size - 9]]
 }
+
+// The number that a group's three bytes make, lowest first. It's 0 if there's no such group.
+pub spec fn number_at(frame: [u8], index: Int) -> Int {
+  if index < 0 or index >= frame.size / 3 { return 0 }
+  frame[3 * index] + 256 * frame[3 * index + 1] + 65_536 * frame[3 * index + 2]
+}

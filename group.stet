@@ -48,7 +48,7 @@ pub type Reading =
   | corrected(Value)  // They would if two neighbours in rank traded places.
   | unreadable        // No value is that close.
 
-type Digits = [u8; size]
+internal type Digits = [u8; size]
 type Ranks = [u8; lanes]  // The emptiest cell has rank 0.
 
 // Returns the charges that store a value.
@@ -200,6 +200,35 @@ inline fn inversions(charges: Charges) -> Digits {
   }
 
   digits
+}
+
+// One group of many cells, counting from 0. It's all zeros if there's no such group.
+pub spec fn charges_at(cells: [u16], index: Int) -> Charges {
+  claim if 0 <= index < cells.size / size {
+    every cell in 0..size { result[cell] == cells[index * size + cell] }
+  }
+
+  if index < 0 or index >= cells.size / size { return [0; size] }
+  at = index * size
+  [
+    cells[at],
+    cells[at + 1],
+    cells[at + 2],
+    cells[at + 3],
+    cells[at + 4],
+    cells[at + 5],
+    cells[at + 6],
+    cells[at + 7],
+    cells[at + 8],
+    cells[at + 9],
+    cells[at + 10],
+    cells[at + 11],
+  ]
+}
+
+// Whether a first look has found an intact group's value, or has rightly set the group aside.
+internal spec fn is_screened(charges: Charges, number: Int, is_set_aside: Bool) -> Bool {
+  if read(charges) is :intact(value) { not is_set_aside and number == value } else { is_set_aside }
 }
 
 // Whether cell `a` still reads lower than cell `b`, if it was written lower.

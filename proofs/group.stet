@@ -2,7 +2,7 @@
 
 part of group
 
-spec fn emptier_before(charges: Charges, cell: Int) -> Int {
+internal spec fn emptier_before(charges: Charges, cell: Int) -> Int {
   if cell < 0 or cell >= size { return 0 }
   limit = charges[cell]
   charges[..cell].count(charge => charge < limit)
@@ -14,7 +14,7 @@ spec fn are_distinct(charges: Charges) -> Bool {
   }
 }
 
-spec fn sum_of(d: Digits) -> Int {
+internal spec fn sum_of(d: Digits) -> Int {
   d[1]
     + 2 * d[2]
     + 6 * d[3]
@@ -28,7 +28,7 @@ spec fn sum_of(d: Digits) -> Int {
     + 11 * d[11]
 }
 
-spec fn number_of(d: Digits) -> Int {
+internal spec fn number_of(d: Digits) -> Int {
   d[4] + 5 * (d[5] + 6 * (d[6] + 7 * (d[7] + 8 * (d[8] + 9 * (d[9] + 10 * (d[10] + 11 * d[11]))))))
 }
 
@@ -307,4 +307,17 @@ proof fn corrected_has_one_swap(value: Value, readings: Charges) {
     codeword_is_unique(mended, codeword(value), value)
     digits_fix_order(write(value), readings, first, second)
   }
+}
+
+// For block.stet, which works out many groups' digits at once.
+
+internal proof fn digits_tell_if_intact(charges: Charges, digits: Digits) {
+  require every cell in 0..size { digits[cell] == emptier_before(charges, cell) }
+  claim is_screened(
+    charges,
+    number_of(digits) % (1 << 24),
+    sum_of(digits) % modulus != 0 or number_of(digits) >= 1 << 24,
+  )
+
+  prove inversions(charges) == digits
 }

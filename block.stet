@@ -26,16 +26,31 @@ const high_place = 5 * 6 * 7 * 8
 // Writes the charges that store a block's bytes.
 pub inline fn write(message: [u8], edit out: [u16]) {
   require message.size == bytes, out.size == cells
+  claim never panics
+  claim every k in 0..groups {
+    group.charges_at(out, k) == group.write(frame.number_at(message, k))
+  }
 
-  ranks = ranks_for(codewords(message))
+  digits = codewords(message)
+  ranks = ranks_for(digits)
   var charges = no_rows
   for cell in 0..group.size {
     for k in 0..groups { charges[cell][k] = levels[ranks[cell][k]] }
   }
 
-  in_order = merge_two(merge_two(merge_three(charges)))
-  for r in 0..group.size {
-    for k in 0..groups { out[r * groups + k] = in_order[r][k] }
+  prove every cell in 0..group.size {
+    every k in 0..groups { charges[cell][k] == levels[ranks[cell][k]] }
+  }
+
+  put_rows(charges, edit out)
+  prove every k in 0..groups {
+    group.charges_at(out, k) == group.write(frame.number_at(message, k))
+  } by {
+    group.ranks_give_the_charges(
+      lane(digits, k),
+      frame.number_at(message, k),
+      group.charges_at(out, k),
+    )
   }
 }
 
@@ -86,9 +101,21 @@ pub inline fn read(charges: [u16], edit out: [u8]) -> u32 {
 inline fn codewords(message: [u8]) -> Digits {
   require message.size == bytes
   claim fit_their_cells(result)
+  claim every k in 0..groups {
+    group.is_codeword(lane(result, k), frame.number_at(message, k))
+  }
 
   var digits: Digits = [[0; groups]; group.size]
   for k in 0..groups {
+    invariant fit_their_cells(digits)
+    invariant every cell in 0..4 {
+      every each in 0..groups { digits[cell][each] == 0 }
+    }
+
+    invariant every done in 0..k {
+      group.number_of(lane(digits, done)) == frame.number_at(message, done)
+    }
+
     value = u32(message[3 * k]) | (u32(message[3 * k + 1]) << 8) | (u32(message[3 * k + 2]) << 16)
     (low, high) = (u16(value % high_place), u16(value / high_place))
     digits[4][k] = low % 5
@@ -102,7 +129,14 @@ inline fn codewords(message: [u8]) -> Digits {
   }
 
   sums = weighted_sums(digits)
+  spec unchecked = digits
   for k in 0..groups {
+    invariant fit_their_cells(digits)
+    invariant every cell in 4..group.size { digits[cell] == unchecked[cell] }
+    invariant every done in 0..k {
+      (sums[done] + digits[1][done] + 2 * digits[2][done] + 6 * digits[3][done]) % modulus == 0
+    }
+
     shortfall = (modulus - sums[k] % modulus) % modulus
     digits[1][k] = shortfall % 2
     digits[2][k] = shortfall / 2 % 3
@@ -116,14 +150,26 @@ inline fn codewords(message: [u8]) -> Digits {
 // then lifts it by one.
 inline fn ranks_for(digits: Digits) -> Digits {
   proved require fit_their_cells(digits)
+  claim every cell in 0..group.size {
+    every k in 0..groups {
+      result[cell][k] == group.rank_among(lane(digits, k), cell, group.size)
+    }
+  }
 
   var ranks: Digits = [[0; groups]; group.size]
   for cell in 0..group.size {
+    invariant every done in 0..cell {
+      every k in 0..groups {
+        ranks[done][k] == group.rank_among(lane(digits, k), done, group.size)
+      }
+    }
+
     var rank = [u16(0); groups]
     for k in 0..groups { rank[k] = digits[cell][k] }
     for later in cell + 1..group.size {
       // This shows a build that no guard is needed, so that the loop can be a vector operation.
       invariant every k in 0..groups { rank[k] < later }
+      invariant every k in 0..groups { rank[k] == group.rank_among(lane(digits, k), cell, later) }
 
       for k in 0..groups { rank[k] += u16(rank[k] >= digits[later][k]) }
     }
@@ -227,8 +273,33 @@ inline fn deal_pairs(rows: Rows, piles: Int) -> Rows {
   dealt
 }
 
+// Puts the cells of 12 rows back in order, which undoes `rows_of`.
+inline fn put_rows(rows: Rows, edit out: [u16]) {
+  require out.size == cells
+  claim every r in 0..group.size {
+    every k in 0..groups { out[k * group.size + r] == rows[r][k] }
+  }
+
+  in_order = merge_two(merge_two(merge_three(rows)))
+  prove every r in 0..group.size {
+    every k in 0..groups { nth(in_order, k * group.size + r) == rows[r][k] }
+  } by {
+    cases r
+  }
+
+  for r in 0..group.size {
+    for k in 0..groups { out[r * groups + k] = in_order[r][k] }
+  }
+
+  prove every at in 0..cells { out[at] == nth(in_order, at) }
+}
+
 // These two take one cell from each pile in turn, which undoes a deal.
 inline fn merge_two(piles: Rows) -> Rows {
+  claim every r in 0..group.size {
+    every k in 0..groups { result[r][k] == nth(piles, merged_from(r * groups + k, 2)) }
+  }
+
   var rows = no_rows
   for r in 0..group.size {
     for k in 0..groups {
@@ -241,6 +312,10 @@ inline fn merge_two(piles: Rows) -> Rows {
 }
 
 inline fn merge_three(piles: Rows) -> Rows {
+  claim every r in 0..group.size {
+    every k in 0..groups { result[r][k] == nth(piles, merged_from(r * groups + k, 3)) }
+  }
+
   var rows = no_rows
   for r in 0..group.size {
     for k in 0..groups {

@@ -151,6 +151,7 @@ inline fn charges_for(digits: Digits) -> Charges {
   require every cell in 0..size { digits[cell] <= cell }
   claim every cell in 0..size { emptier_before(result, cell) == digits[cell] }
   claim are_distinct(result)
+  claim every cell in 0..size { result[cell] == levels[rank_among(digits, cell, size)] }
 
   var ranks = [u8(0); lanes]
   for cell in 1..size {
@@ -158,6 +159,7 @@ inline fn charges_for(digits: Digits) -> Charges {
 
     // The cells so far are ranked among themselves as their digits ask.
     invariant is_ranking(ranks, digits, cell)
+    invariant every k in 0..cell { ranks[k] == rank_among(digits, k, cell) }
 
     spec before = ranks
     ranks = slot_in(ranks, cell, digits[cell])

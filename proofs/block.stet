@@ -60,3 +60,8 @@ spec fn dealt_from(at: Int, piles: Int) -> Int {
     at % 128 / 2 * 6 + at / 128 * 2 + at % 2
   }
 }
+
+// Where a cell came from, once two piles or three have been merged.
+spec fn merged_from(at: Int, piles: Int) -> Int {
+  if piles == 2 { at % 2 * 192 + at / 2 } else { at % 3 * 128 + at / 3 }
+}

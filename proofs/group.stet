@@ -32,13 +32,22 @@ internal spec fn number_of(d: Digits) -> Int {
   d[4] + 5 * (d[5] + 6 * (d[6] + 7 * (d[7] + 8 * (d[8] + 9 * (d[9] + 10 * (d[10] + 11 * d[11]))))))
 }
 
-spec fn is_codeword(digits: Digits, value: Int) -> Bool {
+internal spec fn is_codeword(digits: Digits, value: Int) -> Bool {
   (every cell in 0..size { digits[cell] <= cell })
     and sum_of(digits) % modulus == 0
     and number_of(digits) == value
 }
 
 // Writing: the ranks, and so the charges, have the inversions that the digits ask for.
+
+// A cell's rank among the first `cells` cells.
+internal spec fn rank_among(digits: Digits, cell: Int, cells: Int) -> Int {
+  require 0 <= cell < cells <= size
+
+  if cells == cell + 1 { return digits[cell] }
+  before = rank_among(digits, cell, cells - 1)
+  before + Int(before >= digits[cells - 1])
+}
 
 spec fn ranked_below(ranks: Ranks, cells: Int, limit: Int) -> Int {
   if 0 <= cells <= lanes { ranks[..cells].count(rank => rank < limit) } else { 0 }
@@ -320,4 +329,12 @@ internal proof fn digits_tell_if_intact(charges: Charges, digits: Digits) {
   )
 
   prove inversions(charges) == digits
+}
+
+internal proof fn ranks_give_the_charges(digits: Digits, value: Value, charges: Charges) {
+  require is_codeword(digits, value)
+  require every cell in 0..size { charges[cell] == levels[rank_among(digits, cell, size)] }
+  claim charges == write(value)
+
+  codeword_is_unique(digits, codeword(value), value)
 }

@@ -13,7 +13,7 @@ fn plain_encode(message: [u8]) -> List<u16> {
     invariant cells.size == index * group.size
 
     // Each group so far stores its own three bytes.
-    invariant every done in 0..index { group_at(cells, done) == group.write(value_at(bytes, done)) }
+    invariant stores_first(cells, bytes, index)
 
     cells.extend(group.write(value_at(bytes, index)))
   }
@@ -54,15 +54,15 @@ fn plain_decode(cells: [u16]) -> Decoded fails Damaged {
   Decoded { message: bytes, corrected_groups }
 }
 
-// Whether these are the cells that are written for a frame's bytes. Here and below, 2^48 is the
-// most items that a list can have.
+// Whether these are the cells that are written for a frame's bytes.
 spec fn stores(cells: [u16], bytes: [u8]) -> Bool {
-  cells.size <= 1 << 48
-    and bytes.size <= 1 << 48
-    and cells.size == bytes.size / 3 * 12
-    and every index in 0..bytes.size / 3 {
-      group_at(cells, index) == group.write(value_at(bytes, index))
-    }
+  cells.size == bytes.size / 3 * 12 and stores_first(cells, bytes, bytes.size / 3)
+}
+
+spec fn stores_first(cells: [u16], bytes: [u8], groups: Int) -> Bool {
+  every index in 0..groups {
+    group.charges_at(cells, index) == group.write(frame.number_at(bytes, index))
+  }
 }
 
 spec fn is_readable(cells: [u16]) -> Bool {

@@ -9,7 +9,7 @@
 
 pub module
 
-part plain
+part plain, proofs/rankcode
 
 import parallel
 import ./block
@@ -47,7 +47,8 @@ Damaged is Shown {
 
 // Returns the charge to put in each cell. That's 4 cells for each byte, and 36 to 44 more.
 pub fn encode(message: [u8]) -> List<u16> {
-  tested claim same as plain_encode
+  claim same as plain_encode
+  claim stores(result, frame.wrap(message))
 
   // The message's whole blocks are read where they are, so only the end of its frame is built.
   in_blocks = message.size - message.size % block.bytes
@@ -55,10 +56,22 @@ pub fn encode(message: [u8]) -> List<u16> {
   var cells = List.filled((in_blocks + ending.size) / bytes_per_group * group.size, u16(0))
   ending_at = in_blocks / block.bytes * block.cells
   cells[..ending_at].parallel_chunks(groups_per_job * group.size, (start, edit job) => {
+    invariant every at in 0..min(start, ending_at) { cells[at] == charge_for(message, at) }
+
     write_blocks(message[start / group.size * bytes_per_group..], edit job)
+    proof job_is_stored(message, start, job)
   })
 
+  spec bytes = frame.wrap(message)
+  prove every index in 0..ending_at / group.size {
+    group.charges_at(cells, index) == group.write(frame.number_at(bytes, index))
+  } by {
+    group_is_stored(cells, message, index)
+  }
+
   for index in 0..ending.size / bytes_per_group {
+    invariant stores_first(cells, bytes, ending_at / group.size + index)
+
     cells[ending_at..].chunk(index, group.size).copy_from(group.write(value_at(ending, index)))
   }
 
@@ -94,8 +107,11 @@ pub fn decode(cells: [u16]) -> Decoded fails Damaged {
 
 simd fn write_blocks(bytes: [u8], edit cells: [u16]) {
   require cells.size / block.cells <= bytes.size / block.bytes
+  claim stores_first(cells, bytes, cells.size / block.cells * block.groups)
 
   for at in 0..cells.size / block.cells {
+    invariant stores_first(cells, bytes, at * block.groups)
+
     block.write(bytes.chunk(at, block.bytes), edit cells.chunk(at, block.cells))
   }
 }
@@ -179,6 +195,7 @@ simd fn read_blocks(cells: [u16], edit bytes: [u8], edit worn: [u32; blocks_per_
 pub inline fn group_at(cells: [u16], index: Size) -> group.Charges {
   require index < cells.size / group.size
   claim every cell in 0..group.size { result[cell] == cells[index * group.size + cell] }
+  claim result == group.charges_at(cells, index)
 
   var charges = [u16(0); group.size]
   charges.copy_from(cells[index * group.size..(index + 1) * group.size])
@@ -187,6 +204,7 @@ pub inline fn group_at(cells: [u16], index: Size) -> group.Charges {
 
 inline fn value_at(bytes: [u8], index: Size) -> group.Value {
   require index < bytes.size / bytes_per_group
+  claim result == frame.number_at(bytes, index)
 
   at = index * bytes_per_group
   Int(bytes[at]) + Int(bytes[at + 1]) * 256 + Int(bytes[at + 2]) * 65_536

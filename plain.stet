@@ -34,7 +34,7 @@ fn plain_decode(cells: [u16]) -> Decoded fails Damaged {
   bytes.reserve(cells.size / group.size * bytes_per_group)
   for index in 0..cells.size / group.size {
     invariant bytes.size == index * bytes_per_group and 0 <= corrected_groups <= index
-    invariant every done in 0..index { group.read(group_at(cells, done)) is not :unreadable }
+    invariant are_readable(cells, 0, index)
     invariant every at in 0..bytes.size { bytes[at] == byte_in(cells, at) }
 
     value = match group.read(group_at(cells, index)) {
@@ -65,16 +65,32 @@ spec fn stores_first(cells: [u16], bytes: [u8], groups: Int) -> Bool {
   }
 }
 
+spec fn reading_at(cells: [u16], index: Int) -> group.Reading {
+  group.read(group.charges_at(cells, index))
+}
+
+spec fn are_readable(cells: [u16], start: Int, end: Int) -> Bool {
+  every index in start..end { reading_at(cells, index) is not :unreadable }
+}
+
 spec fn is_readable(cells: [u16]) -> Bool {
-  cells.size <= 1 << 48
-    and cells.size % 12 == 0
-    and every index in 0..cells.size / 12 { group.read(group_at(cells, index)) is not :unreadable }
+  cells.size % 12 == 0 and are_readable(cells, 0, cells.size / 12)
+}
+
+// Whether this is the first group from `start` on that can't be read.
+spec fn is_first_lost(cells: [u16], start: Int, index: Int) -> Bool {
+  start <= index < cells.size / 12
+    and reading_at(cells, index) is :unreadable
+    and are_readable(cells, start, index)
+}
+
+spec fn corrected_in(cells: [u16], start: Int, end: Int) -> Int {
+  range_list(start, end).count(index => reading_at(cells, index) is :corrected(_))
 }
 
 // It's 0 for a group that can't be read.
 spec fn value_in(cells: [u16], index: Int) -> Int {
-  if cells.size > 1 << 48 or index < 0 or index >= cells.size / 12 { return 0 }
-  match group.read(group_at(cells, index)) {
+  match reading_at(cells, index) {
     :intact(value) | :corrected(value) => value
     :unreadable => 0
   }

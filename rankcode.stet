@@ -146,14 +146,43 @@ fn read_groups(cells: [u16], first: Size, edit bytes: [u8]) -> Size fails Damage
   require first + bytes.size / bytes_per_group <= cells.size / group.size
   claim never panics
   claim if succeeds { result <= bytes.size / bytes_per_group }
+  claim if succeeds {
+    are_read(cells, first, bytes, bytes.size / 3)
+      and result == corrected_in(cells, first, first + bytes.size / 3)
+  } else {
+    fails :unreadable_group(index)
+      and index < first + bytes.size / 3
+      and is_first_lost(cells, first, index)
+  }
 
   groups = bytes.size / bytes_per_group
   var worn = [u32(0); blocks_per_job], corrected = 0
   read_blocks(cells[first * group.size..][..groups * group.size], edit bytes, edit worn)
-  for start in 0..groups by block.groups {
-    mask = worn[start / block.groups]
-    if mask == 0 { continue }
+  prove are_screened(cells, first, bytes, worn, 0, groups) by {
+    screened_in_the_whole(cells, first, bytes, worn)
+  }
+
+  for at in 0..groups.ceil_div(block.groups) {
+    invariant are_read(cells, first, bytes, min(at * block.groups, groups))
+    invariant are_screened(cells, first, bytes, worn, at * block.groups, groups)
+    invariant corrected == corrected_in(cells, first, first + min(at * block.groups, groups))
+
+    (start, mask) = (at * block.groups, worn[at])
+    if mask == 0 {
+      proof intact_add_nothing(
+        cells,
+        first,
+        first + start,
+        first + min(start + block.groups, groups),
+      )
+      continue
+    }
+
     for index in start..min(start + block.groups, groups) {
+      invariant are_read(cells, first, bytes, index)
+      invariant are_screened(cells, first, bytes, worn, index, groups)
+      invariant corrected == corrected_in(cells, first, first + index)
+
       if (mask >> (index - start)) & 1 == 0 { continue }
       value = match group.read(group_at(cells, first + index)) {
         :intact(value) | :corrected(value) => value
@@ -173,12 +202,26 @@ fn read_groups(cells: [u16], first: Size, edit bytes: [u8]) -> Size fails Damage
 simd fn read_blocks(cells: [u16], edit bytes: [u8], edit worn: [u32; blocks_per_job]) {
   require bytes.size <= blocks_per_job * block.bytes, cells.size == 4 * bytes.size
   claim never panics
+  claim are_screened(cells, 0, bytes, worn, 0, bytes.size / 3)
 
   blocks = bytes.size / block.bytes
   for at in 0..blocks {
+    invariant are_screened(cells, 0, bytes, worn, 0, at * block.groups)
+
     for line in 0..block.cells by 32 { cells.prefetch((at + blocks_ahead) * block.cells + line) }
     for line in 0..block.bytes by 64 { bytes.prefetch((at + blocks_ahead) * block.bytes + line) }
+    spec (bytes_before, worn_before) = (bytes, worn)
     worn[at] = block.read(cells.chunk(at, block.cells), edit bytes.chunk(at, block.bytes))
+    proof earlier_stay_screened(cells, bytes_before, worn_before, bytes, worn, at)
+    proof block_is_screened(
+      cells,
+      bytes,
+      worn,
+      at,
+      cells.chunk(at, block.cells),
+      bytes.chunk(at, block.bytes),
+      block.groups,
+    )
   }
 
   // The last few groups are padded to make a block.
@@ -186,8 +229,19 @@ simd fn read_blocks(cells: [u16], edit bytes: [u8], edit worn: [u32; blocks_per_
   if not rest.is_empty() {
     var padded = [u16(0); block.cells], padded_bytes = [u8(0); block.bytes]
     padded[..rest.size].copy_from(rest)
+    spec (bytes_before, worn_before) = (bytes, worn)
     worn[blocks] = block.read(padded, edit padded_bytes)
     bytes[blocks * block.bytes..].copy_from(padded_bytes[..bytes.size % block.bytes])
+    proof earlier_stay_screened(cells, bytes_before, worn_before, bytes, worn, blocks)
+    proof block_is_screened(
+      cells,
+      bytes,
+      worn,
+      blocks,
+      padded,
+      padded_bytes,
+      bytes.size / 3 % block.groups,
+    )
   }
 }
 

@@ -23,3 +23,111 @@ proof fn group_is_stored(cells: [u16], bytes: [u8], index: Int) {
   require every at in 12 * index..12 * index + 12 { cells[at] == charge_for(bytes, at) }
   claim group.charges_at(cells, index) == group.write(frame.number_at(bytes, index))
 }
+
+// Reading: `bytes` and `worn` are a job's, and count from its first group.
+
+// Whether the job's first few groups are readable, and their bytes are in place.
+spec fn are_read(cells: [u16], first: Int, bytes: [u8], groups: Int) -> Bool {
+  are_readable(cells, first, first + groups) and every index in 0..groups {
+    frame.number_at(bytes, index) == value_in(cells, first + index)
+  }
+}
+
+spec fn is_marked(worn: [u32; blocks_per_job], index: Int) -> Bool {
+  0 <= index < groups_per_job and block.is_worn(worn[index / 32], index % 32)
+}
+
+// Whether these of the job's groups have their bytes if they're intact, and a mark if they aren't.
+spec fn are_screened(
+  cells: [u16],
+  first: Int,
+  bytes: [u8],
+  worn: [u32; blocks_per_job],
+  start: Int,
+  end: Int,
+) -> Bool {
+  every index in start..end {
+    group.is_screened(
+      group.charges_at(cells, first + index),
+      frame.number_at(bytes, index),
+      is_marked(worn, index),
+    )
+  }
+}
+
+proof fn earlier_stay_screened(
+  cells: [u16],
+  bytes: [u8],
+  worn: [u32; blocks_per_job],
+  new_bytes: [u8],
+  new_worn: [u32; blocks_per_job],
+  blocks: Int,
+) {
+  require 0 <= blocks <= blocks_per_job, are_screened(cells, 0, bytes, worn, 0, blocks * 32)
+  require new_bytes.size == bytes.size, blocks * 96 <= bytes.size
+  require every at in 0..blocks * 96 { new_bytes[at] == bytes[at] }
+  require every at in 0..blocks { new_worn[at] == worn[at] }
+  claim are_screened(cells, 0, new_bytes, new_worn, 0, blocks * 32)
+}
+
+proof fn block_is_screened(
+  cells: [u16],
+  bytes: [u8],
+  worn: [u32; blocks_per_job],
+  at: Int,
+  block_cells: [u16],
+  block_bytes: [u8],
+  groups: Int,
+) {
+  require 0 <= at < blocks_per_job,
+    0 <= groups <= 32,
+    block_cells.size == 384,
+    block_bytes.size == 96
+  require at * 384 + groups * 12 <= cells.size, at * 96 + groups * 3 <= bytes.size
+  require every i in 0..groups * 12 { block_cells[i] == cells[at * 384 + i] }
+  require every i in 0..groups * 3 { block_bytes[i] == bytes[at * 96 + i] }
+  require every k in 0..32 {
+    group.is_screened(
+      group.charges_at(block_cells, k),
+      frame.number_at(block_bytes, k),
+      block.is_worn(worn[at], k),
+    )
+  }
+
+  claim are_screened(cells, 0, bytes, worn, at * 32, at * 32 + groups)
+
+  prove every index in at * 32..at * 32 + groups {
+    group.is_screened(
+      group.charges_at(cells, index),
+      frame.number_at(bytes, index),
+      is_marked(worn, index),
+    )
+  } by {
+    prove group.charges_at(cells, index) == group.charges_at(block_cells, index - at * 32)
+    prove frame.number_at(bytes, index) == frame.number_at(block_bytes, index - at * 32)
+  }
+}
+
+proof fn screened_in_the_whole(cells: [u16], first: Int, bytes: [u8], worn: [u32; blocks_per_job]) {
+  require 0 <= first, first + bytes.size / 3 <= cells.size / 12
+  require are_screened(
+    cells[first * 12..][..bytes.size / 3 * 12],
+    0,
+    bytes,
+    worn,
+    0,
+    bytes.size / 3,
+  )
+  claim are_screened(cells, first, bytes, worn, 0, bytes.size / 3)
+
+  prove every index in 0..bytes.size / 3 {
+    group.charges_at(cells, first + index)
+      == group.charges_at(cells[first * 12..][..bytes.size / 3 * 12], index)
+  }
+}
+
+proof fn intact_add_nothing(cells: [u16], first: Int, start: Int, end: Int) {
+  require first <= start <= end,
+    every index in start..end { reading_at(cells, index) is :intact(_) }
+  claim corrected_in(cells, first, end) == corrected_in(cells, first, start)
+}

@@ -23,10 +23,16 @@ fn plain_encode(message: [u8]) -> List<u16> {
 
 fn plain_decode(cells: [u16]) -> Decoded fails Damaged {
   claim never panics
+  claim (fails :partial_group) == (cells.size % 12 != 0)
+  claim if fails :unreadable_group(index) { is_first_lost(cells, 0, index) }
+  claim (fails :bad_checksum) == (is_readable(cells) and not frame.is_sound(bytes_in(cells)))
   claim succeeds == (is_readable(cells) and frame.is_sound(bytes_in(cells)))
 
   // A message is only returned if it matches the checksum that was read with it.
   claim if succeeds { frame.holds(bytes_in(cells), result.message) }
+  claim if succeeds {
+    result.corrected_groups == corrected_in(cells, 0, cells.size / 12)
+  }
 
   if cells.size % group.size != 0 { fail :partial_group }
 
@@ -34,7 +40,7 @@ fn plain_decode(cells: [u16]) -> Decoded fails Damaged {
   bytes.reserve(cells.size / group.size * bytes_per_group)
   for index in 0..cells.size / group.size {
     invariant bytes.size == index * bytes_per_group and 0 <= corrected_groups <= index
-    invariant are_readable(cells, 0, index)
+    invariant are_readable(cells, 0, index) and corrected_groups == corrected_in(cells, 0, index)
     invariant every at in 0..bytes.size { bytes[at] == byte_in(cells, at) }
 
     value = match group.read(group_at(cells, index)) {

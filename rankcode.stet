@@ -19,11 +19,13 @@ import ./group
 // A core takes this many blocks at a time, which is a few microseconds' work.
 const blocks_per_job = 64
 const groups_per_job = blocks_per_job * block.groups
+const bytes_per_job = blocks_per_job * block.bytes
 
 // Memory is asked for this far ahead, a cache line at a time.
 const blocks_ahead = 4
 
-type JobCount = Int where 0 <= it <= groups_per_job
+// How the reading of some groups went: how many were corrected, or the first that was lost.
+type Outcome = corrected(Size) | lost(Size)
 
 pub data Decoded {
   message: List<u8>,
@@ -81,8 +83,19 @@ pub fn encode(message: [u8]) -> List<u16> {
 // Recovers a message from a reading of each cell. Only their order within each group matters, so
 // they can be on any scale.
 pub fn decode(cells: [u16]) -> Decoded fails Damaged {
-  tested claim same as plain_decode
+  claim same as plain_decode
   claim never panics
+  claim terminates
+  claim (fails :partial_group) == (cells.size % 12 != 0)
+  claim if fails :unreadable_group(index) { is_first_lost(cells, 0, index) }
+  claim (fails :bad_checksum) == (is_readable(cells) and not frame.is_sound(bytes_in(cells)))
+  claim succeeds == (is_readable(cells) and frame.is_sound(bytes_in(cells)))
+
+  // A message is only returned if it matches the checksum that was read with it.
+  claim if succeeds { frame.holds(bytes_in(cells), result.message) }
+  claim if succeeds {
+    result.corrected_groups == corrected_in(cells, 0, cells.size / 12)
+  }
 
   if cells.size % group.size != 0 { fail :partial_group }
 
@@ -92,15 +105,22 @@ pub fn decode(cells: [u16]) -> Decoded fails Damaged {
   var bytes = List<u8>(), corrected_groups = 0, start = 0
   bytes.reserve_exact(groups * bytes_per_group)
   while start < groups {
-    invariant bytes.size == start * bytes_per_group
-      and 0 <= corrected_groups <= block.groups * start
+    invariant bytes.size == start * bytes_per_group and 0 <= corrected_groups <= start <= groups
+    invariant is_progress(corrected_groups, cells, 0, bytes, start)
 
     end = min(groups, max(groups_per_job, 16 * start))
     bytes.grow_to(end * bytes_per_group, 0)
-    corrected_groups += read_stretch(cells, start, edit bytes[start * bytes_per_group..])
+    outcome = read_stretch(cells, start, edit bytes[start * bytes_per_group..])
+    proof outcome_adds_on(corrected_groups, outcome, cells, 0, bytes, start, bytes[start * 3..])
+    match outcome {
+      :corrected(count) => corrected_groups += count
+      :lost(index) => fail :unreadable_group(index)
+    }
+
     start = end
   }
 
+  proof bytes_are_spelled(cells, bytes)
   bytes.truncate(frame.message_size(bytes) else fail :bad_checksum)
   Decoded { message: bytes, corrected_groups }
 }
@@ -116,44 +136,52 @@ simd fn write_blocks(bytes: [u8], edit cells: [u16]) {
   }
 }
 
-// Fills `bytes` from the groups that start at `first`, and returns how many were corrected.
-fn read_stretch(cells: [u16], first: Size, edit bytes: [u8]) -> Size fails Damaged {
+// Fills `bytes` from the groups that start at `first`.
+fn read_stretch(cells: [u16], first: Size, edit bytes: [u8]) -> Outcome {
   require bytes.size % bytes_per_group == 0
   require first + bytes.size / bytes_per_group <= cells.size / group.size
   claim never panics
+  claim is_outcome(result, cells, first, bytes)
 
-  // This loose bound is only to show that the count can't overflow.
-  claim if succeeds { result <= block.groups * (bytes.size / bytes_per_group) }
+  if bytes.size <= bytes_per_job { return read_groups(cells, first, edit bytes) }
 
-  job_size = groups_per_job * bytes_per_group
-  if bytes.size <= job_size { return read_groups(cells, first, edit bytes) }
+  var outcomes = List<Outcome>.filled(bytes.size.ceil_div(bytes_per_job), :corrected(0))
+  parallel.each_index(outcomes.size, job => {
+    invariant every done in 0..job {
+      is_outcome(outcomes[done], cells, first + done * groups_per_job, job_of(bytes, done))
+    }
 
-  var corrected = List<JobCount>.filled(bytes.size.ceil_div(job_size), 0)
-  parallel.each_index(corrected.size, job => {
-    corrected[job] =
-      read_groups(cells, first + job * groups_per_job, edit bytes.chunk_up_to(job, job_size))
+    outcomes[job] =
+      read_groups(cells, first + job * groups_per_job, edit bytes.chunk_up_to(job, bytes_per_job))
   })
 
   var total = 0
-  for count in corrected { total += count }
+  for job, outcome in outcomes {
+    invariant 0 <= total <= job * groups_per_job
+    invariant is_progress(total, cells, first, bytes, min(job * groups_per_job, bytes.size / 3))
 
-  total
+    proof outcome_adds_on(
+      total,
+      outcome,
+      cells,
+      first,
+      bytes,
+      job * groups_per_job,
+      job_of(bytes, job),
+    )
+    :corrected(count) = outcome else return outcome
+    total += count
+  }
+
+  :corrected(total)
 }
 
 // The same, for one job.
-fn read_groups(cells: [u16], first: Size, edit bytes: [u8]) -> Size fails Damaged {
-  require bytes.size % bytes_per_group == 0, bytes.size <= groups_per_job * bytes_per_group
+fn read_groups(cells: [u16], first: Size, edit bytes: [u8]) -> Outcome {
+  require bytes.size % bytes_per_group == 0, bytes.size <= bytes_per_job
   require first + bytes.size / bytes_per_group <= cells.size / group.size
   claim never panics
-  claim if succeeds { result <= bytes.size / bytes_per_group }
-  claim if succeeds {
-    are_read(cells, first, bytes, bytes.size / 3)
-      and result == corrected_in(cells, first, first + bytes.size / 3)
-  } else {
-    fails :unreadable_group(index)
-      and index < first + bytes.size / 3
-      and is_first_lost(cells, first, index)
-  }
+  claim is_outcome(result, cells, first, bytes)
 
   groups = bytes.size / bytes_per_group
   var worn = [u32(0); blocks_per_job], corrected = 0
@@ -186,7 +214,7 @@ fn read_groups(cells: [u16], first: Size, edit bytes: [u8]) -> Size fails Damage
       if (mask >> (index - start)) & 1 == 0 { continue }
       value = match group.read(group_at(cells, first + index)) {
         :intact(value) | :corrected(value) => value
-        :unreadable => fail :unreadable_group(first + index)
+        :unreadable => return :lost(first + index)
       }
 
       bytes.chunk(index, bytes_per_group).copy_from(u32(value).le_bytes()[..bytes_per_group])
@@ -194,7 +222,7 @@ fn read_groups(cells: [u16], first: Size, edit bytes: [u8]) -> Size fails Damage
     }
   }
 
-  corrected
+  :corrected(corrected)
 }
 
 // Reads the groups that are intact, and gives each block a mask of the others. Those are left to

@@ -131,3 +131,56 @@ proof fn intact_add_nothing(cells: [u16], first: Int, start: Int, end: Int) {
     every index in start..end { reading_at(cells, index) is :intact(_) }
   claim corrected_in(cells, first, end) == corrected_in(cells, first, start)
 }
+
+// Putting the jobs together.
+
+spec fn is_progress(corrected: Int, cells: [u16], first: Int, bytes: [u8], groups: Int) -> Bool {
+  are_read(cells, first, bytes, groups) and corrected == corrected_in(cells, first, first + groups)
+}
+
+spec fn is_outcome(outcome: Outcome, cells: [u16], first: Int, bytes: [u8]) -> Bool {
+  match outcome {
+    :corrected(count) =>
+      count <= bytes.size / 3 and is_progress(count, cells, first, bytes, bytes.size / 3)
+    :lost(index) => index < first + bytes.size / 3 and is_first_lost(cells, first, index)
+  }
+}
+
+spec fn job_of(bytes: [u8], job: Int) -> [u8] {
+  start = min(max(job, 0) * bytes_per_job, bytes.size)
+  bytes[start..min(start + bytes_per_job, bytes.size)]
+}
+
+// `part` is the bytes of the groups that come after those that are done.
+proof fn outcome_adds_on(
+  corrected: Int,
+  outcome: Outcome,
+  cells: [u16],
+  first: Int,
+  bytes: [u8],
+  done: Int,
+  part: [u8],
+) {
+  require 0 <= done,
+    3 * done + part.size <= bytes.size,
+    part == bytes[3 * done..3 * done + part.size]
+  require is_progress(corrected, cells, first, bytes, done),
+    is_outcome(outcome, cells, first + done, part)
+  claim match outcome {
+    :corrected(count) => is_progress(corrected + count, cells, first, bytes, done + part.size / 3)
+    :lost(index) => is_first_lost(cells, first, index)
+  }
+
+  prove every index in done..done + part.size / 3 {
+    frame.number_at(bytes, index) == frame.number_at(part, index - done)
+  }
+}
+
+proof fn bytes_are_spelled(cells: [u16], bytes: [u8]) {
+  require bytes.size == cells.size / 12 * 3, are_read(cells, 0, bytes, cells.size / 12)
+  claim bytes == bytes_in(cells)
+
+  prove every at in 0..bytes.size { bytes[at] == byte_in(cells, at) } by {
+    prove frame.number_at(bytes, at / 3) == value_in(cells, at / 3)
+  }
+}

@@ -17,6 +17,7 @@ const trailer_size = 1 + checksum_size
 
 pub fn wrap(message: [u8]) -> List<u8> {
   claim result.size % bytes_per_group == 0 and holds(result, message)
+  claim result == frame_of(message)
 
   padding = (-message.size).floor_mod(bytes_per_group)
   var frame = List<u8>()
@@ -31,7 +32,7 @@ pub fn wrap(message: [u8]) -> List<u8> {
 // Returns a message's frame without its first `start` bytes, which are the message's own.
 pub fn ending(message: [u8], start: Size) -> List<u8> {
   require start <= message.size
-  claim result == wrap(message)[start..]
+  claim result == frame_of(message)[start..]
 
   padding = (-message.size).floor_mod(bytes_per_group)
   var rest = List<u8>()
@@ -55,6 +56,19 @@ pub fn message_size(frame: [u8]) -> Size? {
   padding = frame[checksum_at - 1]
   if padding >= bytes_per_group { return none }
   Size.of(frame.size - trailer_size - padding)
+}
+
+// The layout at the top of this file.
+pub spec fn frame_of(message: [u8]) -> [u8] {
+  claim result.size % 3 == 0 and holds(result, message)
+
+  body = message + match message.size % 3 {
+    0 => [0]
+    1 => [0, 0, 2]
+    else => [0, 1]
+  }
+
+  body + crc.crc64_of(0, body).le_bytes()
 }
 
 // Whether a frame matches its checksum, and has a possible amount of padding.

@@ -5,11 +5,12 @@
 //
 // The message is given a checksum (frame.stet), and each 3 bytes of that become a group of 12 cells
 // (group.stet), which survives one swap of neighbours in rank. Groups are handled 32 at a time
-// (block.stet), on every core, with the same results as the plain loops in plain.stet.
+// (block.stet), on every core, with the same results as the plain loops in plain.stet. What's
+// proved of the two calls together is in promises.stet.
 
 pub module
 
-part plain, proofs/rankcode
+part plain, promises, proofs/rankcode
 
 import parallel
 import ./block
@@ -50,7 +51,9 @@ Damaged is Shown {
 // Returns the charge to put in each cell. That's 4 cells for each byte, and 36 to 44 more.
 pub fn encode(message: [u8]) -> List<u16> {
   claim same as plain_encode
-  claim stores(result, frame.wrap(message))
+  claim never panics
+  claim terminates
+  claim stores(result, frame.frame_of(message))
 
   // The message's whole blocks are read where they are, so only the end of its frame is built.
   in_blocks = message.size - message.size % block.bytes
@@ -64,7 +67,7 @@ pub fn encode(message: [u8]) -> List<u16> {
     proof job_is_stored(message, start, job)
   })
 
-  spec bytes = frame.wrap(message)
+  spec bytes = frame.frame_of(message)
   prove every index in 0..ending_at / group.size {
     group.charges_at(cells, index) == group.write(frame.number_at(bytes, index))
   } by {

@@ -184,3 +184,18 @@ proof fn bytes_are_spelled(cells: [u16], bytes: [u8]) {
     prove frame.number_at(bytes, at / 3) == value_in(cells, at / 3)
   }
 }
+
+proof fn explained_is_readable(cells: [u16], index: Int) {
+  claim is_explained(cells, index) == (reading_at(cells, index) is not :unreadable)
+
+  spec charges = group.charges_at(cells, index)
+  group.reading_is_exact(value_in(cells, index), charges)
+  prove every value: group.Value {
+    if group.has_no_swap(group.write(value), charges)
+        or group.has_one_swap(group.write(value), charges) {
+      reading_at(cells, index) is not :unreadable
+    }
+  } by {
+    group.reading_is_exact(value, charges)
+  }
+}

@@ -1,0 +1,127 @@
+// What `encode` and `decode` promise between them, and the terms that their own claims use.
+
+part of rankcode
+
+// If at most one pair of cells in each group is swapped or tied, then however far they've drained,
+// decoding succeeds and gives the message that was written.
+pub proof fn message_survives(message: [u8], readings: [u16]) {
+  require readings.size == encode(message).size
+  require every index in 0..readings.size / group.size {
+    group.has_one_swap_at_most(group_at(encode(message), index), group_at(readings, index))
+  }
+
+  claim decode(readings).message == message
+
+  // It counts just the groups in which two cells now rank the other way round.
+  claim decode(readings).corrected_groups == swapped_groups(encode(message), readings)
+
+  spec bytes = frame.frame_of(message)
+  prove every index in 0..readings.size / 12 {
+    reading_at(readings, index) is not :unreadable
+      and value_in(readings, index) == frame.number_at(bytes, index)
+      and (reading_at(readings, index) is :corrected(_))
+        == is_swapped(encode(message), readings, index)
+  } by {
+    group.one_swap_is_corrected(frame.number_at(bytes, index), group_at(readings, index))
+    group.reading_is_exact(frame.number_at(bytes, index), group_at(readings, index))
+  }
+
+  bytes_are_spelled(readings, bytes)
+}
+
+// Cells that are fresh from `encode` need no correction.
+pub proof fn decoding_undoes_encoding(message: [u8]) {
+  claim decode(encode(message)).message == message
+  claim decode(encode(message)).corrected_groups == 0
+
+  spec (cells, bytes) = (encode(message), frame.frame_of(message))
+  prove every index in 0..cells.size / 12 {
+    reading_at(cells, index) == :intact(frame.number_at(bytes, index))
+  } by {
+    group.draining_keeps_the_value(frame.number_at(bytes, index), group_at(cells, index))
+  }
+
+  bytes_are_spelled(cells, bytes)
+}
+
+// The group that `decode` blames is the first that no single swap explains, whatever was written.
+pub proof fn blame_is_exact(readings: [u16], index: Size) {
+  require readings.size % group.size == 0, index < readings.size / group.size
+  claim (decode(readings) fails :unreadable_group(blamed) and blamed == index)
+    == (not is_explained(readings, index)
+      and every earlier in 0..index { is_explained(readings, earlier) })
+
+  prove every at in 0..readings.size / 12 {
+    is_explained(readings, at) == (reading_at(readings, at) is not :unreadable)
+  } by {
+    explained_is_readable(readings, at)
+  }
+}
+
+// Whether a group's cells rank as those of some value do, with one swap or none.
+pub spec fn is_explained(readings: [u16], index: Int) -> Bool {
+  any value: group.Value {
+    group.has_no_swap(group.write(value), group.charges_at(readings, index))
+      or group.has_one_swap(group.write(value), group.charges_at(readings, index))
+  }
+}
+
+pub spec fn is_swapped(written: [u16], readings: [u16], index: Int) -> Bool {
+  group.has_one_swap(group.charges_at(written, index), group.charges_at(readings, index))
+}
+
+pub spec fn swapped_groups(written: [u16], readings: [u16]) -> Int {
+  range_list(0, readings.size / 12).count(index => is_swapped(written, readings, index))
+}
+
+// Whether these are the cells that are written for a frame's bytes.
+spec fn stores(cells: [u16], bytes: [u8]) -> Bool {
+  cells.size == bytes.size / 3 * 12 and stores_first(cells, bytes, bytes.size / 3)
+}
+
+spec fn stores_first(cells: [u16], bytes: [u8], groups: Int) -> Bool {
+  every index in 0..groups {
+    group.charges_at(cells, index) == group.write(frame.number_at(bytes, index))
+  }
+}
+
+spec fn reading_at(cells: [u16], index: Int) -> group.Reading {
+  group.read(group.charges_at(cells, index))
+}
+
+spec fn are_readable(cells: [u16], start: Int, end: Int) -> Bool {
+  every index in start..end { reading_at(cells, index) is not :unreadable }
+}
+
+spec fn is_readable(cells: [u16]) -> Bool {
+  cells.size % 12 == 0 and are_readable(cells, 0, cells.size / 12)
+}
+
+// Whether this is the first group from `start` on that can't be read.
+spec fn is_first_lost(cells: [u16], start: Int, index: Int) -> Bool {
+  start <= index < cells.size / 12
+    and reading_at(cells, index) is :unreadable
+    and are_readable(cells, start, index)
+}
+
+spec fn corrected_in(cells: [u16], start: Int, end: Int) -> Int {
+  range_list(start, end).count(index => reading_at(cells, index) is :corrected(_))
+}
+
+// It's 0 for a group that can't be read.
+spec fn value_in(cells: [u16], index: Int) -> Int {
+  match reading_at(cells, index) {
+    :intact(value) | :corrected(value) => value
+    :unreadable => 0
+  }
+}
+
+spec fn byte_in(cells: [u16], at: Int) -> u8 {
+  value = value_in(cells, at / 3)
+  u8.wrap(if at % 3 == 0 { value } else if at % 3 == 1 { value / 256 } else { value / 65_536 })
+}
+
+// The frame that readable cells spell, once each group has been corrected.
+spec fn bytes_in(cells: [u16]) -> [u8] {
+  range_list(0, cells.size / 12 * 3).map(at => byte_in(cells, at))
+}

@@ -6,7 +6,8 @@
 //   8 bytes        the CRC-64 (as in xz) of all the above, lowest byte first
 //
 // The checksum covers the count, so it never covers nothing. That matters since cells that have
-// drained flat read as zeros, and the CRC of nothing is 0.
+// drained flat read as zeros, and the CRC of nothing is 0. So is that of about 4 GiB of zeros,
+// which is why `decode` also looks for flat cells itself.
 
 import crc
 

@@ -25,8 +25,21 @@ test "a frame that's cut short is refused" {
   for size in 0..frame.size { expect message_size(frame[..size]) is none }
 }
 
-test "zeros aren't a frame" {
+test "a short run of zeros isn't a frame" {
   for size in 0..300 { expect message_size(List.filled(size, u8(0))) is none }
+}
+
+// This is why `decode` doesn't leave flat cells to the checksum.
+test "a long enough run of zeros would be a frame" {
+  xz = crc.Crc64.of(0xc96c_5795_d787_0f42)
+  size = 4_294_803_457
+  var checksum = u64(0)
+  for bit in reverse 0..32 {
+    checksum = xz.combine(checksum, checksum, size >> (bit + 1))
+    if (size >> bit) & 1 == 1 { checksum = crc.crc64(checksum, [0]) }
+  }
+
+  expect checksum == 0 and (size + checksum_size) % bytes_per_group == 0
 }
 
 test "impossible padding is refused, even under a right checksum" {

@@ -25,8 +25,8 @@ fn plain_decode(cells: [u16]) -> Decoded fails Damaged {
   claim never panics
   claim (fails :partial_group) == (cells.size % 12 != 0)
   claim if fails :unreadable_group(index) { is_first_lost(cells, 0, index) }
-  claim (fails :bad_checksum) == (is_readable(cells) and not frame.is_sound(bytes_in(cells)))
-  claim succeeds == (is_readable(cells) and frame.is_sound(bytes_in(cells)))
+  claim (fails :bad_checksum) == (is_readable(cells) and not checks_out(cells))
+  claim succeeds == (is_readable(cells) and checks_out(cells))
 
   // A message is only returned if it matches the checksum that was read with it.
   claim if succeeds { frame.holds(bytes_in(cells), result.message) }
@@ -56,6 +56,10 @@ fn plain_decode(cells: [u16]) -> Decoded fails Damaged {
   }
 
   prove bytes == bytes_in(cells)
+  if every at in 0..cells.size { cells[at] == cells[at / group.size * group.size] } {
+    fail :bad_checksum
+  }
+
   bytes.truncate(frame.message_size(bytes) else fail :bad_checksum)
   Decoded { message: bytes, corrected_groups }
 }

@@ -27,6 +27,7 @@ pub proof fn message_survives(message: [u8], readings: [u16]) {
   }
 
   bytes_are_spelled(readings, bytes)
+  one_swap_is_not_flat(frame.number_at(bytes, 0), readings)
 }
 
 // Cells that are fresh from `encode` need no correction.
@@ -42,6 +43,16 @@ pub proof fn decoding_undoes_encoding(message: [u8]) {
   }
 
   bytes_are_spelled(cells, bytes)
+  prove group.is_in_order_but(group_at(cells, 0), group_at(cells, 0), 0, 1)
+  one_swap_is_not_flat(frame.number_at(bytes, 0), cells)
+}
+
+// A capsule that has drained flat is refused, whatever its size.
+pub proof fn flat_is_refused(readings: [u16]) {
+  require readings.size % group.size == 0, has_drained_flat(readings)
+  claim decode(readings) fails :bad_checksum
+
+  flat_is_readable(readings)
 }
 
 // The group that `decode` blames is the first that no single swap explains, whatever was written.
@@ -64,6 +75,11 @@ pub spec fn is_explained(readings: [u16], index: Int) -> Bool {
     group.has_no_swap(group.write(value), group.charges_at(readings, index))
       or group.has_one_swap(group.write(value), group.charges_at(readings, index))
   }
+}
+
+// Whether the cells of each group all read the same.
+pub spec fn has_drained_flat(readings: [u16]) -> Bool {
+  every at in 0..readings.size { readings[at] == readings[at / 12 * 12] }
 }
 
 pub spec fn is_swapped(written: [u16], readings: [u16], index: Int) -> Bool {
@@ -119,6 +135,11 @@ spec fn value_in(cells: [u16], index: Int) -> Int {
 spec fn byte_in(cells: [u16], at: Int) -> u8 {
   value = value_in(cells, at / 3)
   u8.wrap(if at % 3 == 0 { value } else if at % 3 == 1 { value / 256 } else { value / 65_536 })
+}
+
+// Whether readable cells have some order left, and spell a sound frame.
+spec fn checks_out(cells: [u16]) -> Bool {
+  not has_drained_flat(cells) and frame.is_sound(bytes_in(cells))
 }
 
 // The frame that readable cells spell, once each group has been corrected.

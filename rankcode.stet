@@ -91,8 +91,8 @@ pub fn decode(cells: [u16]) -> Decoded fails Damaged {
   claim terminates
   claim (fails :partial_group) == (cells.size % 12 != 0)
   claim if fails :unreadable_group(index) { is_first_lost(cells, 0, index) }
-  claim (fails :bad_checksum) == (is_readable(cells) and not frame.is_sound(bytes_in(cells)))
-  claim succeeds == (is_readable(cells) and frame.is_sound(bytes_in(cells)))
+  claim (fails :bad_checksum) == (is_readable(cells) and not checks_out(cells))
+  claim succeeds == (is_readable(cells) and checks_out(cells))
 
   // A message is only returned if it matches the checksum that was read with it.
   claim if succeeds { frame.holds(bytes_in(cells), result.message) }
@@ -101,6 +101,12 @@ pub fn decode(cells: [u16]) -> Decoded fails Damaged {
   }
 
   if cells.size % group.size != 0 { fail :partial_group }
+
+  // Flat cells read as zeros, and 4,294,803,457 zeros have a checksum of 0.
+  if is_flat(cells) {
+    proof flat_is_readable(cells)
+    fail :bad_checksum
+  }
 
   // A job can't stop the others, so they're run in stretches that grow. A capsule that's beyond
   // repair is then refused after little work.
@@ -137,6 +143,17 @@ simd fn write_blocks(bytes: [u8], edit cells: [u16]) {
 
     block.write(bytes.chunk(at, block.bytes), edit cells.chunk(at, block.cells))
   }
+}
+
+// Whether no group has any order left. The first two cells usually settle it.
+fn is_flat(cells: [u16]) -> Bool {
+  claim result == has_drained_flat(cells)
+
+  for at, charge in cells {
+    if charge != cells[at - at % group.size] { return false }
+  }
+
+  true
 }
 
 // Fills `bytes` from the groups that start at `first`.

@@ -85,6 +85,16 @@ test "cells that have drained flat are refused" {
   expect decode(cells) fails :bad_checksum
 }
 
+test "cells are flat if no group has any order left" {
+  flat = List.filled_by(36, cell => u16(cell / 12))
+  expect is_flat(flat)
+  expect decode(flat) fails :bad_checksum
+
+  var cells = copy flat
+  cells[each(0..36)] += 1
+  expect not is_flat(cells)
+}
+
 test "cells that are cut short anywhere are refused" {
   cells = encode(letter)
   for size in 0..cells.size {

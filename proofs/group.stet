@@ -338,3 +338,10 @@ internal proof fn ranks_give_the_charges(digits: Digits, value: Value, charges: 
 
   codeword_is_unique(digits, codeword(value), value)
 }
+
+internal proof fn flat_reads_as_zero(charges: Charges) {
+  require every cell in 0..size { charges[cell] == charges[0] }
+  claim read(charges) == :intact(0)
+
+  prove every cell in 0..size { emptier_before(charges, cell) == 0 }
+}

@@ -199,3 +199,24 @@ proof fn explained_is_readable(cells: [u16], index: Int) {
     group.reading_is_exact(value, charges)
   }
 }
+
+proof fn flat_is_readable(cells: [u16]) {
+  require has_drained_flat(cells)
+  claim are_readable(cells, 0, cells.size / 12)
+
+  prove every index in 0..cells.size / 12 { reading_at(cells, index) == :intact(0) } by {
+    group.flat_reads_as_zero(group.charges_at(cells, index))
+  }
+}
+
+proof fn one_swap_is_not_flat(value: group.Value, cells: [u16]) {
+  require cells.size >= 12,
+    group.has_one_swap_at_most(group.write(value), group.charges_at(cells, 0))
+  claim not has_drained_flat(cells)
+
+  spec (written, readings) = (group.write(value), group.charges_at(cells, 0))
+  prove written[0] != written[1] and written[0] != written[2]
+  prove (group.keeps_order(written, readings, 0, 1) and group.keeps_order(written, readings, 1, 0))
+    or (group.keeps_order(written, readings, 0, 2) and group.keeps_order(written, readings, 2, 0))
+  prove cells[1] != cells[0] or cells[2] != cells[0]
+}

@@ -29,6 +29,8 @@ pub type Capsule {
 
 // Seals cells in a capsule, and draws the rate at which each will leak.
 pub fn Capsule.new(take cells: List<u16>, leak: Leak = Leak {}) -> Capsule {
+  claim result.written() == old cells
+
   (sealed_cells, are_levels) = draw.seal(cells, leak.seed, F32(leak.spread))
 
   // No normal number is more than 5.8 from 0, and the rest allows for rounding.
@@ -44,5 +46,14 @@ pub fn Capsule.new(take cells: List<u16>, leak: Leak = Leak {}) -> Capsule {
 // Returns what each cell reads this long after the capsule was sealed. Reading doesn't disturb the
 // cells, so one capsule can be read at many ages, in any order.
 pub fn Capsule.read_after(self, years: Years) -> List<u16> {
+  // No cell reads more than was written in it.
+  claim result.size == @written().size
+  claim every cell in 0..result.size { result[cell] <= @written()[cell] }
+
   drain.readings(@cells, @charges, @deviation, F32(years / @half_life))
+}
+
+// The charges that were sealed.
+pub spec fn Capsule.written(self) -> [u16] {
+  if @charges.is_empty() { @cells.map(cell => u16(sealed.level(cell))) } else { @charges }
 }

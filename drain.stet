@@ -5,7 +5,7 @@
 // the same reading, that's the rule's answer too, and only the other cells need the rule itself.
 
 import masks
-import ./sealed
+import ./sealed { Charge }
 
 const lanes = 32
 
@@ -34,10 +34,14 @@ pub fn readings(
   half_lives: F32,
 ) -> List<u16> {
   require charges.is_empty() or charges.size == cells.size
+  claim result.size == cells.size
+  claim every at in 0..cells.size { result[at] <= charge_in(cells, charges, at) }
 
   age = Age { half_lives, bracket: Bracket.of(deviation, F64(half_lives)) }
   var out = List.filled(cells.size, u16(0))
   out.parallel_chunks(cells_per_job, (start, edit job) => {
+    invariant every at in 0..min(start, cells.size) { out[at] <= charge_in(cells, charges, at) }
+
     end = start + job.size
     if charges.is_empty() {
       read_levels(cells[start..end], age, edit job)
@@ -49,11 +53,16 @@ pub fn readings(
   out
 }
 
-inline fn reading(written: F32, rate: F32, half_lives: F32) -> u16 {
-  charge = (written * (-half_lives * rate).exp2()).round()
-  if charge > written { panic("a leak can only take charge away") }
-  u16(charge.to_int(0, u16.max_value()) else panic("a charge is never negative"))
+inline fn reading(written: Charge, rate: F32, half_lives: F32) -> u16 {
+  claim result <= written
+
+  charge = (F32(written) * (-half_lives * rate).exp2()).round()
+  left = u16(charge.to_int(0, u16.max_value()) else panic("a charge is never negative"))
+  if left > written { gained_charge() }
+  left
 }
+
+fn gained_charge() -> never { panic("a leak can only take charge away") }
 
 // Returns none if the bracket would be too wide to settle most cells.
 fn Bracket.of(deviation: F64, half_lives: F64) -> Bracket? {
@@ -88,43 +97,56 @@ inline fn Bracket.lower_end(self, rate: F32) -> F32 {
 
 simd fn read_levels(cells: [sealed.Cell], age: Age, edit out: [u16]) {
   require cells.size == out.size, out.size <= cells_per_job
+  claim every at in 0..out.size { out[at] <= sealed.level(cells[at]) }
 
   read_job(cells, at => sealed.level(cells[at]), age, edit out)
 }
 
 simd fn read_charges(cells: [sealed.Cell], charges: [u16], age: Age, edit out: [u16]) {
   require cells.size == out.size, charges.size == out.size, out.size <= cells_per_job
+  claim every at in 0..out.size { out[at] <= charges[at] }
 
-  read_job(cells, at => F32(charges[at]), age, edit out)
+  read_job(cells, at => charges[at], age, edit out)
 }
 
-inline fn read_job(cells: [sealed.Cell], written: fn(Int) -> F32, age: Age, edit out: [u16]) {
+inline fn read_job(cells: [sealed.Cell], written: fn(Int) -> Charge, age: Age, edit out: [u16]) {
   require cells.size == out.size, out.size <= cells_per_job
+  claim every at in 0..out.size { out[at] <= written(at) }
 
   var settled: Size = 0
   if age.bracket is some(known) and out.size >= lanes {
     var doubts = Doubts {}
     rows = out.size / lanes
     for row in 0..rows {
+      invariant every at in 0..row * lanes { out[at] <= written(at) }
+
       // Memory is asked for well ahead, a cache line at a time.
       for line in 0..lanes by 16 { cells.prefetch(row * lanes + cells_ahead + line) }
       out.prefetch(row * lanes + cells_ahead)
 
-      var low = [F32(0); lanes], high = [F32(0); lanes]
+      var charges = [i32(0); lanes], low = [F32(0); lanes], high = [F32(0); lanes]
       for k in 0..lanes {
         fraction = known.lower_end(sealed.rate(cells[row * lanes + k]))
-        charge = written(row * lanes + k)
-        low[k] = charge.mul_add(fraction, rounder)
-        high[k] = charge.mul_add(fraction + known.width, rounder)
+        charges[k] = written(row * lanes + k)
+        low[k] = F32(charges[k]).mul_add(fraction, rounder)
+        high[k] = F32(charges[k]).mul_add(fraction + known.width, rounder)
       }
 
       for k in 0..lanes { out[row * lanes + k] = u16.wrap(low[k].bits()) }
+      gains = masks.bitmask_x32(k => i32(low[k].bits() & 0xffff) > charges[k])
+      if gains != 0 { gained_charge() }
+      prove every k in 0..lanes {
+        out[row * lanes + k] <= charges[k] and charges[k] == written(row * lanes + k)
+      }
+
       doubts.add(row, masks.bitmask_x32(k => low[k] != high[k]))
     }
 
     // If nearly every row is in doubt, it's quicker to work them all out again below.
     if doubts.size <= rows * 3 / 4 {
       doubts.settle(cell => {
+        invariant every at in 0..rows * lanes { out[at] <= written(at) }
+
         out[cell] = reading(written(cell), sealed.rate(cells[cell]), age.half_lives)
       })
 
@@ -133,6 +155,8 @@ inline fn read_job(cells: [sealed.Cell], written: fn(Int) -> F32, age: Age, edit
   }
 
   for cell in settled..out.size {
+    invariant every at in 0..cell { out[at] <= written(at) }
+
     out[cell] = reading(written(cell), sealed.rate(cells[cell]), age.half_lives)
   }
 }
@@ -155,5 +179,16 @@ inline fn Doubts.settle(edit self, work_out: fn(Int)) {
       work_out(row * lanes + masks.first_set_bit(cells))
       @add(row, cells & (cells - 1))
     }
+  }
+}
+
+// What was written in a cell.
+pub spec fn charge_in(cells: [sealed.Cell], charges: [u16], at: Int) -> Int {
+  if 0 <= at < charges.size {
+    charges[at]
+  } else if 0 <= at < cells.size {
+    sealed.level(cells[at])
+  } else {
+    0
   }
 }

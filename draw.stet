@@ -24,6 +24,7 @@ const leaps: [State; 256] = leaps_of(draws_per_job)
 // Returns the sealed cells, and whether every charge was a level.
 pub fn seal(charges: [u16], seed: Int, spread: F32) -> (List<sealed.Cell>, Bool) {
   claim result.0.size == charges.size
+  claim if result.1 { keep_levels(result.0, charges) }
 
   var cells = List.filled(charges.size, u32(0))
   if charges.size <= cells_per_job {
@@ -36,8 +37,13 @@ pub fn seal(charges: [u16], seed: Int, spread: F32) -> (List<sealed.Cell>, Bool)
     starts.push(rng_in(leap(leaps, state_of(starts[job - 1]))))
   }
 
+  prove starts.size == charges.size.ceil_div(cells_per_job)
   var are_levels = List.filled(starts.size, false)
   parallel.each_index(starts.size, job => {
+    invariant every at in 0..min(job * cells_per_job, charges.size) {
+      not are_levels[at / cells_per_job] or sealed.level(cells[at]) == charges[at]
+    }
+
     are_levels[job] = seal_job(
       charges.chunk_up_to(job, cells_per_job),
       starts[job],
@@ -51,21 +57,28 @@ pub fn seal(charges: [u16], seed: Int, spread: F32) -> (List<sealed.Cell>, Bool)
 
 simd fn seal_job(charges: [u16], start: Rng, spread: F32, edit out: [sealed.Cell]) -> Bool {
   require charges.size == out.size
+  claim if result { keep_levels(out, charges) }
 
   var rng = copy start
   var words = next_words(edit rng)
   rows = out.size / cells_per_row
   for row in 0..rows {
+    invariant are_sealed(out, charges, row * cells_per_row)
+
     // The next row's words are collected a pass early, while the vectors are busy.
     rates = rates_from(words, spread)
     words = next_words(edit rng)
     for k in 0..cells_per_row {
+      invariant are_sealed(out, charges, row * cells_per_row + k)
+
       out[row * cells_per_row + k] = sealed.cell(charges[row * cells_per_row + k], rates[k])
     }
   }
 
   rates = rates_from(words, spread)
   for cell in rows * cells_per_row..out.size {
+    invariant are_sealed(out, charges, cell)
+
     out[cell] = sealed.cell(charges[cell], rates[cell % cells_per_row])
   }
 
@@ -134,4 +147,16 @@ inline fn state_of(rng: Rng) -> State {
 
 inline fn rng_in(state: State) -> Rng {
   Rng.from_stand_in((state[0], state[1], state[2], state[3])) else panic("no state is all zeros")
+}
+
+spec fn keep_levels(cells: [sealed.Cell], charges: [u16]) -> Bool {
+  cells.size == charges.size
+    and every at in 0..cells.size { sealed.level(cells[at]) == charges[at] }
+}
+
+// Whether each of the first few cells gives back its charge, if that was a level.
+spec fn are_sealed(cells: [sealed.Cell], charges: [u16], count: Int) -> Bool {
+  count <= min(cells.size, charges.size) and every at in 0..count {
+    not sealed.is_level(charges[at]) or sealed.level(cells[at]) == charges[at]
+  }
 }

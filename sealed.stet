@@ -9,29 +9,34 @@ import ./group { levels }
 
 pub type Cell = u32
 
+// A charge that's as wide as an F32, which it's quickest to convert to and compare beside.
+pub type Charge = i32 where 0 <= it <= 65_535
+
 const slots = 16
 
 // The rates that fit are from 2^-15 up to 2^17. At the widest spread, they're within 2^±8.4.
 const least_rate = F32(1.0 / 32_768.0).bits()
 
-const level_in_slot: [F32; slots] = slotted_levels()
+const level_in_slot: [Charge; slots] = slotted_levels()
 
 pub inline fn cell(charge: u16, rate: F32) -> Cell {
+  claim is_level(charge) == (level(result) == charge)
+
   (rate.bits() - least_rate) * slots + slot_of(charge)
 }
 
 pub inline fn rate(cell: Cell) -> F32 { F32.from_bits(cell / slots + least_rate) }
 
-pub inline fn is_level(charge: u16) -> Bool { level_in_slot[slot_of(charge)] == F32(charge) }
+pub inline fn is_level(charge: u16) -> Bool { level_in_slot[slot_of(charge)] == charge }
 
 // It's the cell's charge, if that was a level.
-pub inline fn level(cell: Cell) -> F32 { level_in_slot[cell % slots] }
+pub inline fn level(cell: Cell) -> Charge { level_in_slot[cell % slots] }
 
 // The levels all differ in these four bits.
 inline fn slot_of(charge: u16) -> u32 { u32(charge) / 256 % slots }
 
-fn slotted_levels() -> [F32; slots] {
-  var table = [F32(0); slots]
-  for level in levels { table[slot_of(level)] = F32(level) }
+fn slotted_levels() -> [Charge; slots] {
+  var table: [Charge; slots] = [0; slots]
+  for level in levels { table[slot_of(level)] = level }
   table
 }

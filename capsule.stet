@@ -23,22 +23,23 @@ pub data Leak {
 pub type Capsule {
   cells: List<sealed.Cell>,
   charges: List<u16>,  // It's empty if they're all levels, since the cells then have them.
-  deviation: F64,      // Each rate is a multiple of the typical one, and is within this of 1.
+  slowest: sealed.Cell,
+  fastest: sealed.Cell,
   half_life: HalfLife,
 } where charges.is_empty() or charges.size == cells.size
+  // The readings' estimates rely on this.
+  claim every cell in @cells { @slowest <= cell <= @fastest }
 
 // Seals cells in a capsule, and draws the rate at which each will leak.
 pub fn Capsule.new(take cells: List<u16>, leak: Leak = Leak {}) -> Capsule {
   claim result.written() == old cells
 
-  (sealed_cells, are_levels) = draw.seal(cells, leak.seed, F32(leak.spread))
-
-  // No normal number is more than 5.8 from 0, and the rest allows for rounding.
-  deviation = (5.81 * leak.spread + 1e-6).expm1()
+  (sealed_cells, survey) = draw.seal(cells, leak.seed, F32(leak.spread))
   Capsule {
     cells: sealed_cells,
-    charges: if are_levels { [] } else { cells },
-    deviation,
+    charges: if survey.are_levels { [] } else { cells },
+    slowest: survey.slowest,
+    fastest: survey.fastest,
     half_life: leak.half_life,
   }
 }
@@ -50,7 +51,12 @@ pub fn Capsule.read_after(self, years: Years) -> List<u16> {
   claim result.size == @written().size
   claim every cell in 0..result.size { result[cell] <= @written()[cell] }
 
-  drain.readings(@cells, @charges, @deviation, F32(years / @half_life))
+  drain.readings(@cells, @charges, @deviation(), F32(years / @half_life))
+}
+
+// Each rate is a multiple of the typical one, and is within this of 1.
+fn Capsule.deviation(self) -> F64 {
+  max(1.0 - F64(sealed.rate(@slowest)), F64(sealed.rate(@fastest)) - 1.0)
 }
 
 // The charges that were sealed.

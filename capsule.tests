@@ -175,5 +175,12 @@ test "half a unit of charge rounds up, whether few cells have one or all do" {
 // Estimated readings rely on this.
 test "no rate is farther from 1 than the capsule says" (leak: Leak) {
   capsule = Capsule.new(List.filled(200, u16(1)), leak)
-  expect capsule.cells.all(cell => (F64(sealed.rate(cell)) - 1.0).abs() <= capsule.deviation)
+  expect capsule.cells.all(cell => (F64(sealed.rate(cell)) - 1.0).abs() <= capsule.deviation())
+}
+
+// A deviation that was too large would only make the readings slow.
+test "a capsule of many jobs has the deviation of its farthest rate" {
+  capsule = Capsule.new(List.filled(50_000, u16(1)), Leak { seed: each(0..4) })
+  expect capsule.cells.map(cell => (F64(sealed.rate(cell)) - 1.0).abs()).max()
+    == capsule.deviation()
 }

@@ -21,15 +21,22 @@ type State = [u64; 4]
 // Where a job's draws lead from each state that has just one bit set.
 const leaps: [State; 256] = leaps_of(draws_per_job)
 
-// Returns the sealed cells, and whether every charge was a level.
-pub fn seal(charges: [u16], seed: Int, spread: F32) -> (List<sealed.Cell>, Bool) {
+// What a reading has to know about some sealed cells. A cell's rate is in its top bits, so the
+// least cell is the slowest to leak.
+pub data Survey {
+  are_levels: Bool = true,
+  slowest: sealed.Cell = sealed.typical,
+  fastest: sealed.Cell = sealed.typical,
+}
+
+pub fn seal(charges: [u16], seed: Int, spread: F32) -> (List<sealed.Cell>, Survey) {
   claim result.0.size == charges.size
-  claim if result.1 { keep_levels(result.0, charges) }
+  claim every at in 0..charges.size { result.1.covers(result.0[at], charges[at]) }
 
   var cells = List.filled(charges.size, u32(0))
   if charges.size <= cells_per_job {
-    are_levels = seal_job(charges, random.new(seed), spread, edit cells)
-    return (cells, are_levels)
+    survey = seal_job(charges, random.new(seed), spread, edit cells)
+    return (cells, survey)
   }
 
   var starts: List<Rng> = [random.new(seed)]
@@ -37,14 +44,13 @@ pub fn seal(charges: [u16], seed: Int, spread: F32) -> (List<sealed.Cell>, Bool)
     starts.push(rng_in(leap(leaps, state_of(starts[job - 1]))))
   }
 
-  prove starts.size == charges.size.ceil_div(cells_per_job)
-  var are_levels = List.filled(starts.size, false)
+  var surveys = List.filled(starts.size, Survey {})
   parallel.each_index(starts.size, job => {
     invariant every at in 0..min(job * cells_per_job, charges.size) {
-      not are_levels[at / cells_per_job] or sealed.level(cells[at]) == charges[at]
+      surveys[at / cells_per_job].covers(cells[at], charges[at])
     }
 
-    are_levels[job] = seal_job(
+    surveys[job] = seal_job(
       charges.chunk_up_to(job, cells_per_job),
       starts[job],
       spread,
@@ -52,12 +58,23 @@ pub fn seal(charges: [u16], seed: Int, spread: F32) -> (List<sealed.Cell>, Bool)
     )
   })
 
-  (cells, not are_levels.has(false))
+  var whole = Survey {}
+  for job, survey in surveys {
+    invariant every at in 0..min(job * cells_per_job, charges.size) {
+      whole.covers(cells[at], charges[at])
+    }
+
+    whole.are_levels &= survey.are_levels
+    whole.slowest = min(whole.slowest, survey.slowest)
+    whole.fastest = max(whole.fastest, survey.fastest)
+  }
+
+  (cells, whole)
 }
 
-simd fn seal_job(charges: [u16], start: Rng, spread: F32, edit out: [sealed.Cell]) -> Bool {
+simd fn seal_job(charges: [u16], start: Rng, spread: F32, edit out: [sealed.Cell]) -> Survey {
   require charges.size == out.size
-  claim if result { keep_levels(out, charges) }
+  claim every at in 0..out.size { result.covers(out[at], charges[at]) }
 
   var rng = copy start
   var words = next_words(edit rng)
@@ -82,7 +99,14 @@ simd fn seal_job(charges: [u16], start: Rng, spread: F32, edit out: [sealed.Cell
     out[cell] = sealed.cell(charges[cell], rates[cell % cells_per_row])
   }
 
-  charges.all(charge => sealed.is_level(charge))
+  var slowest = sealed.typical, fastest = sealed.typical
+  for at, cell in out {
+    invariant every done in 0..at { slowest <= out[done] <= fastest }
+
+    (slowest, fastest) = (min(slowest, cell), max(fastest, cell))
+  }
+
+  Survey { are_levels: charges.all(charge => sealed.is_level(charge)), slowest, fastest }
 }
 
 inline fn next_words(edit rng: Rng) -> [u64; lanes] {
@@ -149,9 +173,8 @@ inline fn rng_in(state: State) -> Rng {
   Rng.from_stand_in((state[0], state[1], state[2], state[3])) else panic("no state is all zeros")
 }
 
-spec fn keep_levels(cells: [sealed.Cell], charges: [u16]) -> Bool {
-  cells.size == charges.size
-    and every at in 0..cells.size { sealed.level(cells[at]) == charges[at] }
+pub spec fn Survey.covers(self, cell: sealed.Cell, charge: u16) -> Bool {
+  @slowest <= cell <= @fastest and (not @are_levels or sealed.level(cell) == charge)
 }
 
 // Whether each of the first few cells gives back its charge, if that was a level.

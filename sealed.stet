@@ -17,15 +17,22 @@ const slots = 16
 // The rates that fit are from 2^-15 up to 2^17. At the widest spread, they're within 2^±8.4.
 const least_rate = F32(1.0 / 32_768.0).bits()
 
+// A cell whose rate is 1.
+pub const typical: Cell = cell(0, 1.0)
+
 const level_in_slot: [Charge; slots] = slotted_levels()
 
+// It panics if the rate doesn't fit.
 pub inline fn cell(charge: u16, rate: F32) -> Cell {
   claim is_level(charge) == (level(result) == charge)
+  claim rate_bits(result) == rate.bits()
 
   (rate.bits() - least_rate) * slots + slot_of(charge)
 }
 
-pub inline fn rate(cell: Cell) -> F32 { F32.from_bits(cell / slots + least_rate) }
+pub inline fn rate(cell: Cell) -> F32 { F32.from_bits(rate_bits(cell)) }
+
+inline fn rate_bits(cell: Cell) -> u32 { cell / slots + least_rate }
 
 pub inline fn is_level(charge: u16) -> Bool { level_in_slot[slot_of(charge)] == charge }
 

@@ -22,7 +22,7 @@ const rounding_error = 1.0 / F64(1 << 24)
 
 // The fraction of a charge that's left is at least a polynomial in `rate - 1`, and less than that
 // plus `width`.
-data Bracket { terms: [F32; 6], width: F32 }
+internal data Bracket { terms: [F32; 6], width: F32 }
 
 data Age { half_lives: F32, bracket: Bracket? }
 
@@ -65,7 +65,7 @@ inline fn reading(written: Charge, rate: F32, half_lives: F32) -> u16 {
 fn gained_charge() -> never { panic("a leak can only take charge away") }
 
 // Returns none if the bracket would be too wide to settle most cells.
-fn Bracket.of(deviation: F64, half_lives: F64) -> Bracket? {
+internal fn Bracket.of(deviation: F64, half_lives: F64) -> Bracket? {
   // The fraction is 2^-half_lives * e^(-decay * (rate - 1)), and the terms are its Taylor series.
   decay = half_lives * F64(2).ln()
   reach = decay * deviation
@@ -89,7 +89,7 @@ fn Bracket.of(deviation: F64, half_lives: F64) -> Bracket? {
   Bracket { terms, width: F32(2.0 * error) }
 }
 
-inline fn Bracket.lower_end(self, rate: F32) -> F32 {
+internal inline fn Bracket.lower_end(self, rate: F32) -> F32 {
   var sum = @terms[5]
   for power in reverse 0..5 { sum = sum.mul_add(rate - 1.0, @terms[power]) }
   sum

@@ -1,5 +1,6 @@
 // Follows megabytes through their lifetimes, and compares every cell and every outcome with plain
 // loops. test/compare.sh runs it.
+import crc
 import random
 import rankcode { Damaged }
 import rankcode/capsule { Capsule, Leak }
@@ -8,6 +9,7 @@ import rankcode/group
 type Outcome = recovered(Int) | refused(Damaged)
 
 fn main() {
+  check_fixed_numbers()
   for seed, spread in [0.01, 0.0, 0.002, 0.03, 1.0] {
     var rng = random.new(seed)
     message = rng.bytes((1 << 20) + seed)
@@ -27,6 +29,23 @@ fn main() {
   // These charges aren't levels, so the capsule keeps them another way.
   var rng = random.new(9)
   follow(List.filled_by(1_000_003, _ => u16(rng.below(65_536))), Leak { half_life: 33.3 }, _ => {})
+}
+
+// These never change, on any processor or any number of cores. The first is of the stored format,
+// as in tests/format.tests.
+fn check_fixed_numbers() {
+  cells = rankcode.encode(List.filled_by(1 << 20, at => u8.wrap(at * at / 7 + at)))
+  if checksum_of(cells) != 0x6edc_c35f_55d4_e330 { panic("a megabyte's cells have changed") }
+
+  capsule = Capsule.new(cells, Leak { seed: 2077 })
+  if checksum_of(capsule.read_after(10.0)) != 0x39a2_3061_7c1f_0d53
+      or checksum_of(capsule.read_after(60.0)) != 0xa2be_3db4_abd2_2d3f {
+    panic("a seed's readings have changed")
+  }
+}
+
+fn checksum_of(cells: [u16]) -> u64 {
+  crc.crc64(0, cells.flat_map(cell => copy cell.le_bytes()[..]))
 }
 
 fn follow(cells: [u16], leak: Leak, check: fn([u16])) {

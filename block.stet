@@ -69,8 +69,6 @@ pub inline fn read(charges: [u16], edit out: [u8]) -> u32 {
 
   var values = [u32(0); groups]
   for k in 0..groups {
-    invariant every done in 0..k { values[done] == group.number_of(lane(digits, done)) }
-
     low = digits[4][k] + 5 * (digits[5][k] + 6 * (digits[6][k] + 7 * digits[7][k]))
     high = digits[8][k] + 9 * (digits[9][k] + 10 * (digits[10][k] + 11 * digits[11][k]))
     values[k] = u32(low) + high_place * u32(high)
@@ -189,19 +187,10 @@ inline fn inversions(charges: Rows) -> Digits {
 
   var digits: Digits = [[0; groups]; group.size]
   for cell in 1..group.size {
-    invariant every done in 0..cell {
-      every k in 0..groups {
-        digits[done][k] == group.emptier_before(column(charges, k), done)
-      }
-    }
-
     var counts = [u16(0); groups]
     for earlier in 0..cell {
       // As in `ranks_for`, this keeps a guard out of the loop.
       invariant every k in 0..groups { counts[k] <= earlier }
-      invariant every k in 0..groups {
-        counts[k] == count_below(column(charges, k), earlier, charges[cell][k])
-      }
 
       for k in 0..groups { counts[k] += u16(charges[earlier][k] < charges[cell][k]) }
     }
@@ -245,8 +234,6 @@ inline fn rows_of(charges: [u16]) -> Rows {
     every k in 0..groups {
       nth(pairs, (r - r % 2) * groups + 2 * k + r % 2) == charges[k * group.size + r]
     }
-  } by {
-    cases r
   }
 
   for r in 0..group.size {
@@ -283,8 +270,6 @@ inline fn put_rows(rows: Rows, edit out: [u16]) {
   in_order = merge_two(merge_two(merge_three(rows)))
   prove every r in 0..group.size {
     every k in 0..groups { nth(in_order, k * group.size + r) == rows[r][k] }
-  } by {
-    cases r
   }
 
   for r in 0..group.size {

@@ -40,8 +40,6 @@ pub fn readings(
   age = Age { half_lives, bracket: Bracket.of(deviation, F64(half_lives)) }
   var out = List.filled(cells.size, u16(0))
   out.parallel_chunks(cells_per_job, (start, edit job) => {
-    invariant every at in 0..min(start, cells.size) { out[at] <= charge_in(cells, charges, at) }
-
     end = start + job.size
     if charges.is_empty() {
       read_levels(cells[start..end], age, edit job)

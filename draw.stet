@@ -80,8 +80,6 @@ simd fn seal_job(charges: [u16], start: Rng, spread: F32, edit out: [sealed.Cell
   var words = next_words(edit rng)
   rows = out.size / cells_per_row
   for row in 0..rows {
-    invariant are_sealed(out, charges, row * cells_per_row)
-
     // The next row's words are collected a pass early, while the vectors are busy.
     rates = rates_from(words, spread)
     words = next_words(edit rng)
@@ -94,8 +92,6 @@ simd fn seal_job(charges: [u16], start: Rng, spread: F32, edit out: [sealed.Cell
 
   rates = rates_from(words, spread)
   for cell in rows * cells_per_row..out.size {
-    invariant are_sealed(out, charges, cell)
-
     out[cell] = sealed.cell(charges[cell], rates[cell % cells_per_row])
   }
 

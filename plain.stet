@@ -40,8 +40,10 @@ fn plain_decode(cells: [u16]) -> Decoded fails Damaged {
   bytes.reserve(cells.size / group.size * bytes_per_group)
   for index in 0..cells.size / group.size {
     invariant bytes.size == index * bytes_per_group and 0 <= corrected_groups <= index
-    invariant are_readable(cells, 0, index) and corrected_groups == corrected_in(cells, 0, index)
     invariant every at in 0..bytes.size { bytes[at] == byte_in(cells, at) }
+
+    // No group so far is lost, so the first that is gets the blame.
+    invariant are_readable(cells, 0, index) and corrected_groups == corrected_in(cells, 0, index)
 
     value = match group.read(group_at(cells, index)) {
       :intact(value) => value

@@ -26,6 +26,7 @@ pub proof fn message_survives(message: [u8], readings: [u16]) {
     group.reading_is_exact(frame.number_at(bytes, index), group_at(readings, index))
   }
 
+  swaps_are_counted(encode(message), readings, readings.size / 12)
   bytes_are_spelled(readings, bytes)
   one_swap_is_not_flat(frame.number_at(bytes, 0), readings)
 }

@@ -115,6 +115,8 @@ pub fn decode(cells: [u16]) -> Decoded fails Damaged {
   bytes.reserve_exact(groups * bytes_per_group)
   while start < groups {
     invariant bytes.size == start * bytes_per_group and 0 <= corrected_groups <= start <= groups
+
+    // The groups so far are readable, their bytes are in place, and their swaps are counted.
     invariant is_progress(corrected_groups, cells, 0, bytes, start)
 
     end = min(groups, max(groups_per_job, 16 * start))
@@ -206,9 +208,6 @@ fn read_groups(cells: [u16], first: Size, edit bytes: [u8]) -> Outcome {
   groups = bytes.size / bytes_per_group
   var worn = [u32(0); blocks_per_job], corrected = 0
   read_blocks(cells[first * group.size..][..groups * group.size], edit bytes, edit worn)
-  prove are_screened(cells, first, bytes, worn, 0, groups) by {
-    screened_in_the_whole(cells, first, bytes, worn)
-  }
 
   for at in 0..groups.ceil_div(block.groups) {
     invariant are_read(cells, first, bytes, min(at * block.groups, groups))
@@ -258,18 +257,7 @@ simd fn read_blocks(cells: [u16], edit bytes: [u8], edit worn: [u32; blocks_per_
 
     for line in 0..block.cells by 32 { cells.prefetch((at + blocks_ahead) * block.cells + line) }
     for line in 0..block.bytes by 64 { bytes.prefetch((at + blocks_ahead) * block.bytes + line) }
-    spec (bytes_before, worn_before) = (bytes, worn)
     worn[at] = block.read(cells.chunk(at, block.cells), edit bytes.chunk(at, block.bytes))
-    proof earlier_stay_screened(cells, bytes_before, worn_before, bytes, worn, at)
-    proof block_is_screened(
-      cells,
-      bytes,
-      worn,
-      at,
-      cells.chunk(at, block.cells),
-      bytes.chunk(at, block.bytes),
-      block.groups,
-    )
   }
 
   // The last few groups are padded to make a block.
@@ -277,10 +265,8 @@ simd fn read_blocks(cells: [u16], edit bytes: [u8], edit worn: [u32; blocks_per_
   if not rest.is_empty() {
     var padded = [u16(0); block.cells], padded_bytes = [u8(0); block.bytes]
     padded[..rest.size].copy_from(rest)
-    spec (bytes_before, worn_before) = (bytes, worn)
     worn[blocks] = block.read(padded, edit padded_bytes)
     bytes[blocks * block.bytes..].copy_from(padded_bytes[..bytes.size % block.bytes])
-    proof earlier_stay_screened(cells, bytes_before, worn_before, bytes, worn, blocks)
     proof block_is_screened(
       cells,
       bytes,

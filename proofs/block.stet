@@ -33,10 +33,6 @@ spec fn lane(digits: Digits, k: Int) -> group.Digits {
   arrays.map(digits, row => u8(row[k]))
 }
 
-spec fn count_below(charges: group.Charges, end: Int, limit: u16) -> Int {
-  if 0 <= end <= group.size { charges[..end].count(charge => charge < limit) } else { 0 }
-}
-
 spec fn sum_before(digits: Digits, k: Int, end: Int) -> Int {
   require 0 <= k < groups, 0 <= end <= group.size
 

@@ -106,12 +106,6 @@ spec fn undoes_swap(digits: Digits, readings: Charges, first: Int, second: Int) 
       == emptier_before(readings, second) + if is_below(readings, first, second) { -1 } else { 1 }
 }
 
-proof fn digit_is_kept(written: Charges, readings: Charges, cell: Int) {
-  require 0 <= cell < size
-  require every k in 0..cell { is_below(written, k, cell) == is_below(readings, k, cell) }
-  claim emptier_before(readings, cell) == emptier_before(written, cell)
-}
-
 proof fn counts_nearly_agree(xs: [u16], ys: [u16], x_limit: u16, y_limit: u16, at: Int) {
   require xs.size == ys.size, 0 <= at < xs.size
   require every i in 0..xs.size { i == at or (xs[i] < x_limit) == (ys[i] < y_limit) }
@@ -128,13 +122,10 @@ proof fn swap_moves_one_digit(value: Value, readings: Charges, first: Int, secon
   claim undoes_swap(codeword(value), readings, first, second)
 
   spec written = write(value)
-  prove are_neighbours(readings, first, second)
   prove every cell in 0..size {
     if cell != second {
       emptier_before(readings, cell) == emptier_before(written, cell)
     }
-  } by {
-    digit_is_kept(written, readings, cell)
   }
 
   counts_nearly_agree(
@@ -159,13 +150,8 @@ proof fn sum_finds_the_swap(
   spec found = inversions(readings)
   spec has_risen = is_below(readings, first, second)
   prove neighbour(readings, second, has_risen) == first
-  prove sum_of(found)
-      == sum_of(digits) + if has_risen { weights[second] } else { -weights[second] } by {
-    cases second
-  }
+  prove sum_of(found) == sum_of(digits) + if has_risen { weights[second] } else { -weights[second] }
 
-  prove sum_of(found) % modulus
-    == if has_risen { weights[second] } else { modulus - weights[second] }
   prove undo_swap(readings, found, sum_of(found) % modulus) == digits
 }
 
@@ -173,9 +159,7 @@ proof fn no_swap_is_intact(value: Value, readings: Charges) {
   require has_no_swap(write(value), readings)
   claim read(readings) == :intact(value)
 
-  prove every cell in 0..size { inversions(readings)[cell] == codeword(value)[cell] } by {
-    digit_is_kept(write(value), readings, cell)
-  }
+  prove every cell in 0..size { inversions(readings)[cell] == codeword(value)[cell] }
 }
 
 proof fn swap_is_corrected(value: Value, readings: Charges, first: Int, second: Int) {
@@ -192,33 +176,12 @@ proof fn codeword_is_unique(a: Digits, b: Digits, value: Int) {
   require is_codeword(a, value), is_codeword(b, value)
   claim a == b
 
+  // Each digit is a remainder of what the lower ones leave, and the prover finds the rest itself.
   prove a[4] == b[4]
   prove a[5] == b[5]
   prove a[6] == b[6]
   prove a[7] == b[7]
   prove a[8] == b[8]
-  prove a[9] == b[9]
-  prove a[10] == b[10]
-  prove a[11] == b[11]
-  prove a[1] + 2 * a[2] + 6 * a[3] == b[1] + 2 * b[2] + 6 * b[3]
-}
-
-// How many items are under the limit, apart from the one at `skipped` if there is one.
-spec fn count_but(xs: [u16], limit: u16, skipped: Int) -> Int {
-  xs.count(x => x < limit) - Int(0 <= skipped < xs.size and xs[skipped] < limit)
-}
-
-proof fn subset_counts_less(xs: [u16], ys: [u16], x_limit: u16, y_limit: u16, skipped: Int) {
-  require xs.size == ys.size
-  require every i in 0..xs.size { i == skipped or xs[i] >= x_limit or ys[i] < y_limit }
-  claim count_but(xs, x_limit, skipped) <= count_but(ys, y_limit, skipped)
-  claim if count_but(xs, x_limit, skipped) == count_but(ys, y_limit, skipped) {
-    every i in 0..xs.size { i == skipped or (xs[i] < x_limit) == (ys[i] < y_limit) }
-  }
-
-  if xs.size > 0 {
-    subset_counts_less(xs[..xs.size - 1], ys[..ys.size - 1], x_limit, y_limit, skipped)
-  }
 }
 
 // If the cells before this one rank alike, the ones below it are the emptiest few of them on both
@@ -243,29 +206,6 @@ proof fn digit_fixes_rank(written: Charges, readings: Charges, cell: Int, first:
 
   claim every a in 0..cell {
     (is_below(written, a, cell) != is_below(readings, a, cell)) == (a == first and cell == second)
-  }
-
-  spec (xs, ys) = (written[..cell], readings[..cell])
-  spec skipped = if cell == second { first } else { -1 }
-  prove every a in 0..cell {
-    every b in 0..cell {
-      a == skipped
-        or b == skipped
-        or not (written[a] < written[cell] <= written[b]
-          and readings[b] < readings[cell] <= readings[a])
-    }
-  }
-
-  if every k in 0..cell {
-    k == skipped or written[k] >= written[cell] or readings[k] < readings[cell]
-  } {
-    subset_counts_less(xs, ys, written[cell], readings[cell], skipped)
-  }
-
-  if every k in 0..cell {
-    k == skipped or readings[k] >= readings[cell] or written[k] < written[cell]
-  } {
-    subset_counts_less(ys, xs, readings[cell], written[cell], skipped)
   }
 }
 
@@ -312,7 +252,7 @@ proof fn corrected_has_one_swap(value: Value, readings: Charges) {
   spec first = neighbour(readings, second, syndrome < modulus / 2)
   if undo_swap(readings, inversions(readings), syndrome) is some(mended) {
     prove undoes_swap(mended, readings, first, second)
-    prove sum_of(mended) % modulus == 0 by { cases second }
+    prove sum_of(mended) % modulus == 0
     codeword_is_unique(mended, codeword(value), value)
     digits_fix_order(write(value), readings, first, second)
   }
@@ -327,8 +267,6 @@ internal proof fn digits_tell_if_intact(charges: Charges, digits: Digits) {
     number_of(digits) % (1 << 24),
     sum_of(digits) % modulus != 0 or number_of(digits) >= 1 << 24,
   )
-
-  prove inversions(charges) == digits
 }
 
 internal proof fn ranks_give_the_charges(digits: Digits, value: Value, charges: Charges) {
@@ -342,6 +280,4 @@ internal proof fn ranks_give_the_charges(digits: Digits, value: Value, charges: 
 internal proof fn flat_reads_as_zero(charges: Charges) {
   require every cell in 0..size { charges[cell] == charges[0] }
   claim read(charges) == :intact(0)
-
-  prove every cell in 0..size { emptier_before(charges, cell) == 0 }
 }

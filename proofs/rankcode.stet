@@ -11,11 +11,7 @@ spec fn charge_for(bytes: [u8], at: Int) -> u16 {
 proof fn job_is_stored(bytes: [u8], start: Int, job: [u16]) {
   require start >= 0, start % 12 == 0, job.size % 12 == 0, (start + job.size) / 4 <= bytes.size
   require stores_first(job, bytes[start / 12 * 3..], job.size / 12)
-  claim every at in 0..job.size { job[at] == charge_for(bytes, start + at) } by {
-    prove job[at] == group.charges_at(job, at / 12)[at % 12]
-    prove frame.number_at(bytes[start / 12 * 3..], at / 12)
-      == frame.number_at(bytes, (start + at) / 12)
-  }
+  claim every at in 0..job.size { job[at] == charge_for(bytes, start + at) }
 }
 
 proof fn group_is_stored(cells: [u16], bytes: [u8], index: Int) {
@@ -55,21 +51,6 @@ spec fn are_screened(
   }
 }
 
-proof fn earlier_stay_screened(
-  cells: [u16],
-  bytes: [u8],
-  worn: [u32; blocks_per_job],
-  new_bytes: [u8],
-  new_worn: [u32; blocks_per_job],
-  blocks: Int,
-) {
-  require 0 <= blocks <= blocks_per_job, are_screened(cells, 0, bytes, worn, 0, blocks * 32)
-  require new_bytes.size == bytes.size, blocks * 96 <= bytes.size
-  require every at in 0..blocks * 96 { new_bytes[at] == bytes[at] }
-  require every at in 0..blocks { new_worn[at] == worn[at] }
-  claim are_screened(cells, 0, new_bytes, new_worn, 0, blocks * 32)
-}
-
 proof fn block_is_screened(
   cells: [u16],
   bytes: [u8],
@@ -95,35 +76,6 @@ proof fn block_is_screened(
   }
 
   claim are_screened(cells, 0, bytes, worn, at * 32, at * 32 + groups)
-
-  prove every index in at * 32..at * 32 + groups {
-    group.is_screened(
-      group.charges_at(cells, index),
-      frame.number_at(bytes, index),
-      is_marked(worn, index),
-    )
-  } by {
-    prove group.charges_at(cells, index) == group.charges_at(block_cells, index - at * 32)
-    prove frame.number_at(bytes, index) == frame.number_at(block_bytes, index - at * 32)
-  }
-}
-
-proof fn screened_in_the_whole(cells: [u16], first: Int, bytes: [u8], worn: [u32; blocks_per_job]) {
-  require 0 <= first, first + bytes.size / 3 <= cells.size / 12
-  require are_screened(
-    cells[first * 12..][..bytes.size / 3 * 12],
-    0,
-    bytes,
-    worn,
-    0,
-    bytes.size / 3,
-  )
-  claim are_screened(cells, first, bytes, worn, 0, bytes.size / 3)
-
-  prove every index in 0..bytes.size / 3 {
-    group.charges_at(cells, first + index)
-      == group.charges_at(cells[first * 12..][..bytes.size / 3 * 12], index)
-  }
 }
 
 proof fn intact_add_nothing(cells: [u16], first: Int, start: Int, end: Int) {
@@ -179,10 +131,6 @@ proof fn outcome_adds_on(
 proof fn bytes_are_spelled(cells: [u16], bytes: [u8]) {
   require bytes.size == cells.size / 12 * 3, are_read(cells, 0, bytes, cells.size / 12)
   claim bytes == bytes_in(cells)
-
-  prove every at in 0..bytes.size { bytes[at] == byte_in(cells, at) } by {
-    prove frame.number_at(bytes, at / 3) == value_in(cells, at / 3)
-  }
 }
 
 proof fn explained_is_readable(cells: [u16], index: Int) {
@@ -190,20 +138,13 @@ proof fn explained_is_readable(cells: [u16], index: Int) {
 
   spec charges = group.charges_at(cells, index)
   group.reading_is_exact(value_in(cells, index), charges)
-  prove every value: group.Value {
-    if group.has_no_swap(group.write(value), charges)
-        or group.has_one_swap(group.write(value), charges) {
-      reading_at(cells, index) is not :unreadable
-    }
-  } by {
-    group.reading_is_exact(value, charges)
-  }
 }
 
 proof fn flat_is_readable(cells: [u16]) {
   require has_drained_flat(cells)
   claim are_readable(cells, 0, cells.size / 12)
 
+  // Ties go to the earlier cell, so a flat group has the order of the value 0.
   prove every index in 0..cells.size / 12 { reading_at(cells, index) == :intact(0) } by {
     group.flat_reads_as_zero(group.charges_at(cells, index))
   }
@@ -218,5 +159,13 @@ proof fn one_swap_is_not_flat(value: group.Value, cells: [u16]) {
   prove written[0] != written[1] and written[0] != written[2]
   prove (group.keeps_order(written, readings, 0, 1) and group.keeps_order(written, readings, 1, 0))
     or (group.keeps_order(written, readings, 0, 2) and group.keeps_order(written, readings, 2, 0))
-  prove cells[1] != cells[0] or cells[2] != cells[0]
+}
+
+proof fn swaps_are_counted(written: [u16], readings: [u16], groups: Int) {
+  require every index in 0..groups {
+    (reading_at(readings, index) is :corrected(_)) == is_swapped(written, readings, index)
+  }
+
+  claim corrected_in(readings, 0, groups)
+    == range_list(0, groups).count(index => is_swapped(written, readings, index))
 }

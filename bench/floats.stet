@@ -1,5 +1,5 @@
 // The simulation rests on some facts about floats that the prover can't follow. An F32 has few
-// enough values to try them all, so this does.
+// enough values to try them all, so this does. test/floats.sh runs it.
 import masks
 import parallel
 import ../drain { Bracket }
@@ -87,7 +87,10 @@ inline fn check_each(first: F32, last: F32, complaint: Str, holds: pure fn(F32) 
   })
 
   for failure in failures {
-    if failure is some(value) { panic("{complaint} {value}") }
+    if failure is some(value) {
+      Log.line("{complaint} {value}")
+      panic("a fact about floats is false")
+    }
   }
 }
 

@@ -12,7 +12,10 @@
 4. No readings, however damaged, crash the decoder.
 5. A simulated cell never gains charge, and the same seed always gives the same capsule.
 6. A megabyte is encoded, aged and decoded within seconds.
+7. A capsule that's written today is read by every later version, so the stored format never changes.
+8. If a group is blamed, it's the first that no single swap explains. The count of corrected groups is of those that needed one.
 
 ## Other rules
 - A capsule's rates depend on the seed and on each cell's position, and not on the message.
+- A capsule whose groups have all drained flat fails with `bad_checksum`, though one flat group by itself reads as an intact 0.
 - The padding's bytes are covered by the checksum, but a reader doesn't otherwise ask that they're zero.

@@ -34,14 +34,14 @@ fn main() {
 
     year  fullest  corrected    lost  message
        0    60000          0       0  recovered
-      40     4226          1       0  recovered
-      60     1122        293       0  recovered
-      70      578       2315       3  refused: group 257748 has more damage than one swap
+      40     4216          1       0  recovered
+      60     1117        276       0  recovered
+      70      575       2265       4  refused: group 2959 has more damage than one swap
 
 The emptiest cell starts at 5154, so by year 40 every cell is below every level that was written. One lost group loses the message, so a short one lasts longer: the letter is still read at 90 years.
 
 ## How it works
-- **The code.** Each 3 bytes become an order of 12 cells. Only orders whose weighted sum of inversions is a multiple of 24 are written. One adjacent swap changes that sum by an amount that says how to undo it, so nothing is searched. group.stet has the details.
+- **The code.** Each 3 bytes become an order of 12 cells. Only orders whose weighted sum of inversions is a multiple of 24 are written. One adjacent swap changes that sum by an amount that says how to undo it, so nothing is searched. If no swap of neighbours would do that, the group is unreadable. group.stet has the details.
 - **Ties.** Of two equal readings, the earlier cell counts as the fuller. So a tie between two neighbours costs at most the group's one swap.
 - **The checksum.** Two swaps in a group can pass for one swap of another value, so a CRC-64 covers the whole message (frame.stet). Random damage has about one chance in 2^64 of matching it. It doesn't stop forgery.
 - **The leak.** Each charge decays exponentially, at a rate drawn from a log-normal distribution, and is read to the nearest whole number. By default the half-life is 10 years, and the rates differ by 1%.
@@ -59,16 +59,22 @@ bench/lifetime.stet encodes and seals a megabyte, and then reads and decodes it 
 Large inputs use every core, unless `STET_CORES` sets a limit. The results don't depend on the cores or the processor. A capsule takes 4 bytes a cell, or 6 if it has charges that `encode` doesn't write. With a spread of several percent, a reading takes up to four times as long.
 
 ## What's proved
-- A group in which at most one pair of cells is swapped or tied, and the rest are still in order, gives `group.read` the value that was written. If they're all in order, it's read as intact.
-- No readings make `decode` panic, short of running out of memory.
-
-The next two are proved of the plain versions of `encode` and `decode`, in plain.stet. That the fast ones, which you call, give the same results is only tested.
-- If in each group at most one pair of cells is swapped or tied, and the rest are still in order, decoding succeeds and returns exactly the message that was encoded. That holds for any message and any amount of draining, with a swap in every group or in none.
+These are about the `encode` and `decode` that you call, for any message and any readings. They suppose that memory doesn't run out. Your own proofs can use the lemmas in promises.stet and group.stet, as test/caller.stet does.
+- If in each group at most one pair of cells is swapped or tied, and the rest are still in order, decoding succeeds and returns exactly the message that was encoded. That holds for any amount of draining, with a swap in every group or in none. `corrected_groups` is then the number of groups in which two cells rank the other way round.
 - Decoding returns a message only if it matches the checksum that was read with it. That's checked on every call, and the proof shows that nothing gets around the check.
+- A capsule that has drained flat, so that each group's cells all read the same, is refused whatever its size.
+- `decode` fails with `partial_group` just when the cells don't make whole groups. Otherwise, if there's a group that no single swap explains, it names the first. Any other failure is `bad_checksum`.
+- `group.read` says `intact` just when the cells rank as that value's do, and `corrected` just when one pair of them ranks the other way round. Of two equal cells, the earlier ranks higher.
+- `encode` and `decode` always finish, never panic, and give the same results as the plain loops in plain.stet.
+
+Less is proved of the simulation, since the prover can't follow `exp` or the bits of a float.
+- No reading exceeds the charge that was sealed in its cell. That's checked for every reading, on every call, and the proof shows that none gets around the check. It would panic if the check failed, and that it doesn't is only tested.
+- A sealed cell keeps the bits of its rate, and lies between the slowest and the fastest cell that its capsule has recorded. The polynomial's range is worked out from those two. That a rate fits its cell is checked as it's sealed.
 
 ## What's only tested
-- That `encode` and `decode` agree with their plain versions, and that a capsule reads exactly as a plain simulation does. test/compare.sh also checks optimized builds on whole megabytes, with AVX-512 and without.
-- That heavier damage is refused: two swaps in a group, many random swaps, cells that have drained flat, and groups that are missing or moved. No checksum can promise that for all damage.
-- The count of corrected groups, which failure is reported, and the way a tie is read. A group's reader is compared with a plain version.
-- The simulation: its half-life and spread, that a seed repeats, that no reading exceeds what was written, and that a cell's charge never rises with age.
+- That the stored format stays as it is. The proofs would hold for other levels or weights too, so tests/format.tests has fixed numbers for the levels and for whole messages.
+- That heavier damage is refused: two swaps in a group, many random swaps, and groups that are missing or moved. No checksum can promise that for all damage.
+- That a seed gives the same readings as it always has, by fixed numbers, and that the simulation has the half-life and spread that you ask for.
+- That a capsule reads exactly as a plain simulation does. test/compare.sh checks that, and the code, on whole megabytes in optimized builds: with AVX-512, without it, and on one core.
+- The facts about floats behind the simulation, which test/floats.sh tries on every F32 in their range. `exp2` never rises as its exponent falls, which is why a reading never rises with age. Every rate that can be drawn fits a cell, given that `random` keeps its normal numbers within 5.8, which is tried on its farthest draws. The polynomial brackets the true fraction at every rate, though only for a sample of 80 ages with four ranges each.
 - That a megabyte takes no more than seconds, by test/megabyte.stet.

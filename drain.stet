@@ -3,6 +3,8 @@
 // `reading` is the rule, and most of its time goes to `exp2`. But the rates are usually close to 1,
 // where a short polynomial brackets the fraction that's left. If both ends of the bracket round to
 // the same reading, that's the rule's answer too, and only the other cells need the rule itself.
+// Either way, each reading is checked against what was written. bench/floats.stet tries the
+// bracket.
 
 import masks
 import ./sealed { Charge }

@@ -36,7 +36,7 @@ pub data Decoded {
 pub type Damaged =
   | partial_group           // The number of cells isn't a multiple of 12.
   | unreadable_group(Size)  // The first group that no single swap explains, counting from 0.
-  | bad_checksum            // Every group was read, but some were wrong, moved or missing.
+  | bad_checksum            // Every group was read, but some were wrong, flat, moved or missing.
 
 Damaged is Shown {
   fn text(self) -> Text {

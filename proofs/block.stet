@@ -2,8 +2,6 @@
 
 part of block
 
-import arrays
-
 // One group's charges.
 spec fn column(rows: Rows, k: Int) -> group.Charges {
   require 0 <= k < groups
@@ -30,7 +28,20 @@ spec fn lane(digits: Digits, k: Int) -> group.Digits {
   require 0 <= k < groups
   claim every cell in 0..group.size { result[cell] == digits[cell][k] }
 
-  arrays.map(digits, row => u8(row[k]))
+  [
+    u8(digits[0][k]),
+    u8(digits[1][k]),
+    u8(digits[2][k]),
+    u8(digits[3][k]),
+    u8(digits[4][k]),
+    u8(digits[5][k]),
+    u8(digits[6][k]),
+    u8(digits[7][k]),
+    u8(digits[8][k]),
+    u8(digits[9][k]),
+    u8(digits[10][k]),
+    u8(digits[11][k]),
+  ]
 }
 
 spec fn sum_before(digits: Digits, k: Int, end: Int) -> Int {

@@ -1,3 +1,4 @@
+import crc
 import random
 
 const letter = "To whoever opens this: we hope that the bees are well."
@@ -93,6 +94,36 @@ test "cells are flat if no group has any order left" {
   var cells = copy flat
   cells[each(0..36)] += 1
   expect not is_flat(cells)
+}
+
+// Returns 9 bytes that have a checksum of 0 once zeros have brought them up to `size`. Zeros alone
+// have that only at about 4 GiB (frame.tests), so these stand in for a capsule that's too large to
+// test. They're found by running the CRC backward from its end.
+fn unlucky_start(size: Size) -> List<u8> {
+  var register = ~u64(0)
+  for _ in 0..8 * size {
+    register = if register >> 63 == 1 {
+      ((register ^ 0xc96c_5795_d787_0f42) << 1) | 1
+    } else {
+      register << 1
+    }
+  }
+
+  start = concat([(~register).le_bytes(), [0]])
+  expect crc.crc64(0, start + List.filled(size - start.size, u8(0))) == 0
+  start
+}
+
+// Returns a message whose frame would be sound if all but its first three groups read as zeros.
+fn unlucky_message(text: [u8]) -> List<u8> {
+  concat([unlucky_start(9 + text.size.round_up(3) + 1), text])
+}
+
+test "groups that have drained away don't pass for zeros, though a cell has some charge left" {
+  var cells = encode(unlucky_message(letter))
+  cells[36..].fill(0)
+  cells[each(36, cells.size - 12, cells.size - 11)] = 1
+  expect decode(cells) fails :bad_checksum
 }
 
 test "cells that are cut short anywhere are refused" {

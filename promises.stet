@@ -56,6 +56,13 @@ pub proof fn flat_is_refused(readings: [u16]) {
   flat_is_readable(readings)
 }
 
+// The last three groups hold the checksum. Once they've drained flat there's nothing to check a
+// message against, so none is returned, whatever the other groups read.
+pub proof fn lost_checksum_is_refused(readings: [u16]) {
+  require readings.size >= 36, has_drained_flat(readings[readings.size - 36..])
+  claim decode(readings) fails
+}
+
 // The group that `decode` blames is the first that no single swap explains, whatever was written.
 pub proof fn blame_is_exact(readings: [u16], index: Size) {
   require readings.size % group.size == 0, index < readings.size / group.size

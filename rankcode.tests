@@ -126,6 +126,38 @@ test "groups that have drained away don't pass for zeros, though a cell has some
   expect decode(cells) fails :bad_checksum
 }
 
+// Each group is left at some floor, with two cells that may be just above it.
+test "groups that have all but drained away never give a wrong message" (
+  text: List<u8>,
+  seed: Int,
+) {
+  var rng = random.new(seed)
+  message = unlucky_message(text)
+  var cells = encode(message)
+  for start in 36..cells.size by 12 {
+    cells[start..start + 12].fill(u16(rng.below(3)))
+    for cell in start..start + 2 { cells[cell] += u16(rng.below(2)) }
+  }
+
+  decoded = decode(cells) catch _ { return }
+  expect decoded.message == message
+}
+
+test "a message whose checksum really is 0 survives a tie in every group" (seed: Int) {
+  var rng = random.new(seed)
+  zeros = 3 * rng.below(10)
+  message = unlucky_message(List.filled(zeros, u8(0)))
+  var cells = encode(message)
+  expect group.read(group_at(cells, cells.size / 12 - 1)) == :intact(0)
+  for start in 0..cells.size by 12 {
+    order = List.filled_by(12, cell => start + cell).sorted_by(cell => cells[cell])
+    place = rng.below(11)
+    cells[order[place + 1]] = cells[order[place]]
+  }
+
+  expect decode(cells).message == message
+}
+
 test "cells that are cut short anywhere are refused" {
   cells = encode(letter)
   for size in 0..cells.size {

@@ -8,7 +8,7 @@
 ## Rules that must always hold
 1. However the cells drain, if each group stays in order, I get back exactly the message that I wrote.
 2. If two cells that are neighbours in rank trade places, I still get my message back, even if that happens in every group at once.
-3. I'm never handed a message that doesn't match the checksum stored with it. Heavier damage is an error, and so is a capsule that has drained flat.
+3. I'm never handed a message that doesn't match the checksum stored with it. Heavier damage is an error, and so is a capsule whose checksum has drained flat.
 4. No readings, however damaged, crash the decoder.
 5. A simulated cell never gains charge, and the same seed always gives the same capsule.
 6. A megabyte is encoded, aged and decoded within seconds.

@@ -62,7 +62,8 @@ Large inputs use every core, unless `STET_CORES` sets a limit. The results don't
 These are about the `encode` and `decode` that you call, for any message and any readings. They suppose that memory doesn't run out. Your own proofs can use the lemmas in promises.stet and group.stet, as test/caller.stet does.
 - If in each group at most one pair of cells is swapped or tied, and the rest are still in order, decoding succeeds and returns exactly the message that was encoded. That holds for any amount of draining, with a swap in every group or in none. `corrected_groups` is then the number of groups in which two cells rank the other way round.
 - Decoding returns a message only if it matches the checksum that was read with it. That's checked on every call, and the proof shows that nothing gets around the check.
-- A capsule that has drained flat, so that each group's cells all read the same, is refused whatever its size.
+- A capsule that has drained flat, so that each group's cells all read the same, is refused whatever its size. So is one in which just the last three groups have, since they hold the checksum.
+- Groups that are nearly empty tend to read as zeros, so a checksum of 0 is refused if three cells read the same in one of its groups.
 - `decode` fails with `partial_group` just when the cells don't make whole groups. Otherwise, if there's a group that no single swap explains, it names the first. Any other failure is `bad_checksum`.
 - `group.read` says `intact` just when the cells rank as that value's do, and `corrected` just when one pair of them ranks the other way round. Of two equal cells, the earlier ranks higher.
 - `encode` and `decode` always finish, never panic, and give the same results as the plain loops in plain.stet.

@@ -7,7 +7,7 @@
 //
 // The checksum covers the count, so it never covers nothing. That matters since cells that have
 // drained flat read as zeros, and the CRC of nothing is 0. So is that of about 4 GiB of zeros,
-// which is why `decode` also looks for flat cells itself.
+// which is why `decode` also looks at the cells behind a checksum of 0.
 
 import crc
 
@@ -15,6 +15,7 @@ pub const bytes_per_group = 3
 
 const checksum_size = 8
 const trailer_size = 1 + checksum_size
+pub const trailer_groups = trailer_size / bytes_per_group
 
 pub fn wrap(message: [u8]) -> List<u8> {
   claim result.size % bytes_per_group == 0 and holds(result, message)
@@ -57,6 +58,10 @@ pub fn message_size(frame: [u8]) -> Size? {
   padding = frame[checksum_at - 1]
   if padding >= bytes_per_group { return none }
   Size.of(frame.size - trailer_size - padding)
+}
+
+pub fn has_zero_checksum(frame: [u8]) -> Bool {
+  frame.last_items(checksum_size).all(byte => byte == 0)
 }
 
 // The layout at the top of this file.

@@ -67,6 +67,21 @@ pub inline fn read(charges: Charges) -> Reading {
   :corrected(Value.of(number_in(mended)) else return :unreadable)
 }
 
+// Whether three of the cells read the same.
+internal fn has_three_alike(charges: Charges) -> Bool {
+  claim result == is_faded(charges)
+
+  for last in 0..size {
+    for middle in 0..last {
+      for first in 0..middle {
+        if charges[first] == charges[middle] == charges[last] { return true }
+      }
+    }
+  }
+
+  false
+}
+
 // Returns none if no single swap could have led to these digits.
 fn undo_swap(charges: Charges, digits: Digits, syndrome: Int) -> Digits? {
   require 0 < syndrome < modulus
@@ -231,6 +246,15 @@ pub spec fn charges_at(cells: [u16], index: Int) -> Charges {
 // Whether a first look has found an intact group's value, or has rightly set the group aside.
 internal spec fn is_screened(charges: Charges, number: Int, is_set_aside: Bool) -> Bool {
   if read(charges) is :intact(value) { not is_set_aside and number == value } else { is_set_aside }
+}
+
+// Whether three cells read the same, which takes more than one swap or tie.
+internal spec fn is_faded(charges: Charges) -> Bool {
+  any c in 0..size {
+    any b in 0..c {
+      any a in 0..b { charges[a] == charges[b] == charges[c] }
+    }
+  }
 }
 
 // Whether cell `a` still reads lower than cell `b`, if it was written lower.

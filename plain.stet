@@ -58,10 +58,11 @@ fn plain_decode(cells: [u16]) -> Decoded fails Damaged {
   }
 
   prove bytes == bytes_in(cells)
-  if every at in 0..cells.size { cells[at] == cells[at / group.size * group.size] } {
+  size = frame.message_size(bytes) else fail :bad_checksum
+  if bytes[bytes.size - 8..].all(byte => byte == 0) and has_faded_trailer(cells) {
     fail :bad_checksum
   }
 
-  bytes.truncate(frame.message_size(bytes) else fail :bad_checksum)
+  bytes.truncate(size)
   Decoded { message: bytes, corrected_groups }
 }

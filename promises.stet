@@ -28,7 +28,9 @@ pub proof fn message_survives(message: [u8], readings: [u16]) {
 
   swaps_are_counted(encode(message), readings, readings.size / 12)
   bytes_are_spelled(readings, bytes)
-  one_swap_is_not_flat(frame.number_at(bytes, 0), readings)
+  prove every index in 0..readings.size / 12 { not group.is_faded(group_at(readings, index)) } by {
+    group.one_swap_is_not_faded(frame.number_at(bytes, index), group_at(readings, index))
+  }
 }
 
 // Cells that are fresh from `encode` need no correction.
@@ -44,8 +46,10 @@ pub proof fn decoding_undoes_encoding(message: [u8]) {
   }
 
   bytes_are_spelled(cells, bytes)
-  prove group.is_in_order_but(group_at(cells, 0), group_at(cells, 0), 0, 1)
-  one_swap_is_not_flat(frame.number_at(bytes, 0), cells)
+  prove every index in 0..cells.size / 12 { not group.is_faded(group_at(cells, index)) } by {
+    prove group.is_in_order_but(group_at(cells, index), group_at(cells, index), 0, 1)
+    group.one_swap_is_not_faded(frame.number_at(bytes, index), group_at(cells, index))
+  }
 }
 
 // A capsule that has drained flat is refused, whatever its size.
@@ -54,6 +58,7 @@ pub proof fn flat_is_refused(readings: [u16]) {
   claim decode(readings) fails :bad_checksum
 
   flat_is_readable(readings)
+  if readings.size >= 36 { lost_checksum_is_refused(readings) }
 }
 
 // The last three groups hold the checksum. Once they've drained flat there's nothing to check a
@@ -61,6 +66,16 @@ pub proof fn flat_is_refused(readings: [u16]) {
 pub proof fn lost_checksum_is_refused(readings: [u16]) {
   require readings.size >= 36, has_drained_flat(readings[readings.size - 36..])
   claim decode(readings) fails
+
+  if readings.size % 12 == 0 {
+    spec groups = readings.size / 12
+    prove every index in groups - 3..groups { reading_at(readings, index) == :intact(0) } by {
+      group.flat_reads_as_zero(group.charges_at(readings, index))
+    }
+
+    prove group.is_faded(group.charges_at(readings, groups - 1))
+    prove has_blank_checksum(readings)
+  }
 }
 
 // The group that `decode` blames is the first that no single swap explains, whatever was written.
@@ -145,9 +160,21 @@ spec fn byte_in(cells: [u16], at: Int) -> u8 {
   u8.wrap(if at % 3 == 0 { value } else if at % 3 == 1 { value / 256 } else { value / 65_536 })
 }
 
-// Whether readable cells have some order left, and spell a sound frame.
+// Whether readable cells spell a sound frame, with a checksum that hasn't just drained away.
 spec fn checks_out(cells: [u16]) -> Bool {
-  not has_drained_flat(cells) and frame.is_sound(bytes_in(cells))
+  frame.is_sound(bytes_in(cells)) and not has_blank_checksum(cells)
+}
+
+// Whether the checksum reads as 0, from groups that have lost their order.
+spec fn has_blank_checksum(cells: [u16]) -> Bool {
+  ends_faded(cells)
+    and every at in cells.size / 12 * 3 - 8..cells.size / 12 * 3 { byte_in(cells, at) == 0 }
+}
+
+spec fn ends_faded(cells: [u16]) -> Bool {
+  any index in cells.size / 12 - 3..cells.size / 12 {
+    group.is_faded(group.charges_at(cells, index))
+  }
 }
 
 // The frame that readable cells spell, once each group has been corrected.

@@ -102,12 +102,6 @@ pub fn decode(cells: [u16]) -> Decoded fails Damaged {
 
   if cells.size % group.size != 0 { fail :partial_group }
 
-  // Flat cells read as zeros, and 4,294,803,457 zeros have a checksum of 0.
-  if is_flat(cells) {
-    proof flat_is_readable(cells)
-    fail :bad_checksum
-  }
-
   // A job can't stop the others, so they're run in stretches that grow. A capsule that's beyond
   // repair is then refused after little work.
   groups = cells.size / group.size
@@ -132,7 +126,13 @@ pub fn decode(cells: [u16]) -> Decoded fails Damaged {
   }
 
   proof bytes_are_spelled(cells, bytes)
-  bytes.truncate(frame.message_size(bytes) else fail :bad_checksum)
+  size = frame.message_size(bytes) else fail :bad_checksum
+
+  // Groups that have drained away read as zeros, and 4,294,803,457 zeros have a checksum of 0. So
+  // that checksum only counts if its own groups still have their order.
+  if frame.has_zero_checksum(bytes) and has_faded_trailer(cells) { fail :bad_checksum }
+
+  bytes.truncate(size)
   Decoded { message: bytes, corrected_groups }
 }
 
@@ -147,15 +147,17 @@ simd fn write_blocks(bytes: [u8], edit cells: [u16]) {
   }
 }
 
-// Whether no group has any order left. The first two cells usually settle it.
-fn is_flat(cells: [u16]) -> Bool {
-  claim result == has_drained_flat(cells)
+// Whether three cells read the same in any of the checksum's groups, which is more than one tie.
+fn has_faded_trailer(cells: [u16]) -> Bool {
+  require cells.size / group.size >= frame.trailer_groups
+  claim result == ends_faded(cells)
 
-  for at, charge in cells {
-    if charge != cells[at - at % group.size] { return false }
+  groups = cells.size / group.size
+  for index in groups - frame.trailer_groups..groups {
+    if group.has_three_alike(group_at(cells, index)) { return true }
   }
 
-  true
+  false
 }
 
 // Fills `bytes` from the groups that start at `first`.

@@ -86,14 +86,20 @@ test "cells that have drained flat are refused" {
   expect decode(cells) fails :bad_checksum
 }
 
-test "cells are flat if no group has any order left" {
-  flat = List.filled_by(36, cell => u16(cell / 12))
-  expect is_flat(flat)
-  expect decode(flat) fails :bad_checksum
+test "cells that are flat at a different charge in each group are refused" {
+  expect decode(List.filled_by(36, cell => u16(cell / 12))) fails :bad_checksum
+}
 
-  var cells = copy flat
-  cells[each(0..36)] += 1
-  expect not is_flat(cells)
+test "a trailer has faded if three cells read the same in one of its groups" {
+  var cells = encode("a")
+  expect not has_faded_trailer(cells)
+
+  index = each(0..4)
+  cells[12 * index + 4] = cells[12 * index]
+  expect not has_faded_trailer(cells)
+
+  cells[12 * index + 11] = cells[12 * index]
+  expect has_faded_trailer(cells) == (index > 0)
 }
 
 // Returns 9 bytes that have a checksum of 0 once zeros have brought them up to `size`. Zeros alone
@@ -127,20 +133,15 @@ test "groups that have drained away don't pass for zeros, though a cell has some
 }
 
 // Each group is left at some floor, with two cells that may be just above it.
-test "groups that have all but drained away never give a wrong message" (
-  text: List<u8>,
-  seed: Int,
-) {
+test "groups that have all but drained away are refused" (text: List<u8>, seed: Int) {
   var rng = random.new(seed)
-  message = unlucky_message(text)
-  var cells = encode(message)
+  var cells = encode(unlucky_message(text))
   for start in 36..cells.size by 12 {
     cells[start..start + 12].fill(u16(rng.below(3)))
     for cell in start..start + 2 { cells[cell] += u16(rng.below(2)) }
   }
 
-  decoded = decode(cells) catch _ { return }
-  expect decoded.message == message
+  expect decode(cells) fails :bad_checksum
 }
 
 test "a message whose checksum really is 0 survives a tie in every group" (seed: Int) {

@@ -281,3 +281,20 @@ internal proof fn flat_reads_as_zero(charges: Charges) {
   require every cell in 0..size { charges[cell] == charges[0] }
   claim read(charges) == :intact(0)
 }
+
+internal proof fn one_swap_is_not_faded(value: Value, readings: Charges) {
+  require has_one_swap_at_most(write(value), readings)
+  claim not is_faded(readings)
+
+  spec written = write(value)
+  prove are_distinct(written)
+  prove every c in 0..size {
+    every b in 0..c {
+      every a in 0..b { not (readings[a] == readings[b] == readings[c]) }
+    }
+  } by {
+    prove written[a] != written[b] and written[a] != written[c]
+    prove (keeps_order(written, readings, a, b) and keeps_order(written, readings, b, a))
+      or (keeps_order(written, readings, a, c) and keeps_order(written, readings, c, a))
+  }
+}

@@ -150,17 +150,6 @@ proof fn flat_is_readable(cells: [u16]) {
   }
 }
 
-proof fn one_swap_is_not_flat(value: group.Value, cells: [u16]) {
-  require cells.size >= 12,
-    group.has_one_swap_at_most(group.write(value), group.charges_at(cells, 0))
-  claim not has_drained_flat(cells)
-
-  spec (written, readings) = (group.write(value), group.charges_at(cells, 0))
-  prove written[0] != written[1] and written[0] != written[2]
-  prove (group.keeps_order(written, readings, 0, 1) and group.keeps_order(written, readings, 1, 0))
-    or (group.keeps_order(written, readings, 0, 2) and group.keeps_order(written, readings, 2, 0))
-}
-
 proof fn swaps_are_counted(written: [u16], readings: [u16], groups: Int) {
   require every index in 0..groups {
     (reading_at(readings, index) is :corrected(_)) == is_swapped(written, readings, index)

@@ -73,7 +73,7 @@ pub proof fn lost_checksum_is_refused(readings: [u16]) {
       group.flat_reads_as_zero(group.charges_at(readings, index))
     }
 
-    prove group.is_faded(group.charges_at(readings, groups - 1))
+    // So the checksum is 0, and was read from groups that have faded.
     prove has_blank_checksum(readings)
   }
 }

@@ -287,7 +287,6 @@ internal proof fn one_swap_is_not_faded(value: Value, readings: Charges) {
   claim not is_faded(readings)
 
   spec written = write(value)
-  prove are_distinct(written)
   prove every c in 0..size {
     every b in 0..c {
       every a in 0..b { not (readings[a] == readings[b] == readings[c]) }

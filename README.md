@@ -27,7 +27,7 @@ fn main() {
 | `decode(readings)` | Returns the message and how many groups were corrected, or fails with `partial_group`, `unreadable_group(index)` or `bad_checksum`. The readings can come from any leak model or device, on any scale. |
 | `Capsule.new(cells, leak)` | Gives each cell its own rate of leaking. The same seed gives the same rates. |
 | `read_after(years)` | Returns a capsule's readings at that age. It doesn't disturb the cells. |
-| `group.write(value)`, `group.read(charges)` | The code for one group, in `lab/rankcode/group`, with no checksum. `group_at(cells, index)` picks a group out, so you can study a capsule that `decode` refuses. |
+| `group.write(value)`, `group.read(charges)` | The code for one group, in `lab/rankcode/group`, with no checksum, so a group that has drained flat reads as `intact(0)`. `group_at(cells, index)` picks a group out, so you can study a capsule that `decode` refuses. |
 
 ## The demo
 `stet build demo/main.stet -o tmp/demo` builds it. `tmp/demo` buries a short letter, `tmp/demo FILE` buries a file, and `--help` lists the leak's options. Here are some of its rows for a random megabyte:
@@ -44,6 +44,7 @@ The emptiest cell starts at 5154, so by year 40 every cell is below every level 
 - **The code.** Each 3 bytes become an order of 12 cells. Only orders whose weighted sum of inversions is a multiple of 24 are written. One adjacent swap changes that sum by an amount that says how to undo it, so nothing is searched. If no swap of neighbours would do that, the group is unreadable. group.stet has the details.
 - **Ties.** Of two equal readings, the earlier cell counts as the fuller. So a tie between two neighbours costs at most the group's one swap.
 - **The checksum.** Two swaps in a group can pass for one swap of another value, so a CRC-64 covers the whole message (frame.stet). Random damage has about one chance in 2^64 of matching it. It doesn't stop forgery.
+- **The checksum's blind spots.** Keep the cells in their places, and note how many there are, since the format doesn't record a message's size. If a message starts with eight bytes of 255 and then zeros, as the 64-bit numbers -1 and 0 do, losing or repeating a group of those zeros gives a wrong message and no error, and so can cutting it short. Records of one size that each end in their own CRC-64 can also trade places unnoticed.
 - **The leak.** Each charge decays exponentially, at a rate drawn from a log-normal distribution, and is read to the nearest whole number. By default the half-life is 10 years, and the rates differ by 1%.
 
 ## Speed
@@ -74,7 +75,7 @@ Less is proved of the simulation, since the prover can't follow `exp` or the bit
 
 ## What's only tested
 - That the stored format stays as it is. The proofs would hold for other levels or weights too, so tests/format.tests has fixed numbers for the levels and for whole messages.
-- That heavier damage is refused: two swaps in a group, many random swaps, and groups that are missing or moved. No checksum can promise that for all damage.
+- That heavier damage is refused: two swaps in a group, many random swaps, and groups that are missing or moved in an ordinary letter. No checksum can promise that for all damage, and this one has the blind spots above.
 - That a seed gives the same readings as it always has, by fixed numbers, and that the simulation has the half-life and spread that you ask for.
 - That a capsule reads exactly as a plain simulation does. test/compare.sh checks that, and the code, on whole megabytes in optimized builds: with AVX-512, without it, and on one core.
 - The facts about floats behind the simulation, which test/floats.sh tries on every F32 in their range. `exp2` never rises as its exponent falls, which is why a reading never rises with age. Every rate that can be drawn fits a cell, given that `random` keeps its normal numbers within 5.8, which is tried on its farthest draws. The polynomial brackets the true fraction at every rate, though only for a sample of 80 ages with four ranges each.

@@ -61,3 +61,25 @@ test "a long message is written as the cells that have this checksum" {
   expect crc.crc64(0, cells.flat_map(cell => copy cell.le_bytes()[..])) == checksum
   expect rankcode.decode(cells).message == message
 }
+
+// The frame doesn't hold the message's size, and a CRC has blind spots. In these two tests the
+// damaged cells are exactly another message's, so no reader of this format could refuse them.
+// NOTES.md puts that to the owner.
+
+fn words(numbers: [Int]) -> List<u8> { numbers.flat_map(n => copy u64.wrap(n).le_bytes()[..]) }
+
+test "after eight bytes of 255 and some zeros, a lost or repeated group can go unnoticed" {
+  message = words([-1, 0, -1, 42, 7])
+  cells = rankcode.encode(message)
+  expect cells[..36] + cells[48..] == rankcode.encode(message[..9] + message[12..])
+  expect cells[..48] + cells[36..] == rankcode.encode(message[..12] + message[9..])
+  expect cells[..96] == rankcode.encode(message[..15])
+}
+
+fn record(text: Str) -> List<u8> { concat([text, crc.crc64(0, text).le_bytes()]) }
+
+test "records that each end in their own CRC-64 can trade places unnoticed" {
+  (first, second) = (record("pear"), record("bees"))
+  cells = rankcode.encode(first + second)
+  expect cells[48..96] + cells[..48] + cells[96..] == rankcode.encode(second + first)
+}

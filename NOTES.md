@@ -1,23 +1,38 @@
 # Notes
 
 ## Open questions about the spec
-- **Should the format change, so that lost, repeated or moved groups are noticed whatever the message?** Today some ordinary messages come back wrong with no error. Encode the 64-bit numbers -1, 0, -1, 42, 7 and drop the fourth group, and `decode` returns 37 bytes as good. Keep just the first eight groups, and it returns 15. README.md lists the cases. The damaged cells are exactly another message's, so only a new format could help, with the size in it and a hash in place of the CRC. That would break the second half of rule 7, though old capsules could still be read. The spec's damage is leaking, which moves no cells, so the format stays as it is.
-- The spec says that one adjacent swap in each group is *always* corrected, and leaves ties to the builder. A tie between two neighbours is taken to use up that group's one swap, whether or not it's read the right way round. So nothing is promised for a group that has both a tie and a swap. In a trial about half of those were read rightly, three in ten were unreadable, and two in ten read as another value, which is left to the checksum.
-- A group that no single swap explains is refused, and nothing is guessed. A guess from the weighted sum alone would sometimes be right, as when three cells in a row have reversed. In a trial that would have saved 5 more worn letters for every 16,000 that were read, but `unreadable_group` would then miss many groups that are beyond the code.
-- A group that has drained flat reads as an intact 0, since ties go to the earlier cell. `decode` has the checksum to catch that, but a caller of `group.read` gets no warning. Calling it unreadable would give that warning, and would lose a message whose flat groups really did hold zeros.
-- The checksum is taken to guard against leaks and accidents, and not against someone who forges a capsule.
+None.
 
 ## Rules that must always hold
+The basic format is that of `rankcode.encode`, and the sturdy format is that of `sturdy.encode`.
+
+### In both formats
 1. However the cells drain, if each group stays in order, I get back exactly the message that I wrote.
-2. If two cells that are neighbours in rank trade places, I still get my message back, even if that happens in every group at once.
-3. I'm never handed a message that doesn't match the checksum stored with it. Heavier damage is an error, apart from the checksum's blind spots above, and so is a capsule whose checksum has drained flat.
-4. No readings, however damaged, crash the decoder.
+2. If two cells that are neighbours in rank trade places or tie, I still get my message back, even if that happens in every group at once. In the sturdy format neither this nor draining costs anything, so it holds with no spares.
+3. I'm never handed a message that doesn't match the checksum stored with it. In the basic format heavier damage is an error, apart from the checksum's blind spots that README.md lists, and so is a capsule whose checksum has drained flat.
+4. No readings, however damaged, crash a decoder.
 5. A simulated cell never gains charge, and the same seed always gives the same capsule.
-6. A megabyte is encoded, aged and decoded within seconds.
-7. A capsule that's written today is read by every later version, so the stored format never changes.
+6. A megabyte is encoded, aged and decoded or refused within seconds, with any spares and any damage.
+7. A capsule that's written today is read by every later version, so neither stored format ever changes.
+
+### In the basic format
 8. If a group is blamed, it's the first that no single swap explains. The count of corrected groups is of those that needed one.
 
+### In the sturdy format
+A capsule of G groups has S stripes, where S is G / 255 rounded up, and group i is in stripe i mod S. A group costs 1 if it's unreadable or its 12 cells all read the same, whatever it held. Otherwise it costs 0 if it reads as the value that was written, intact or corrected, and 2 if it reads as another.
+
+9. If no stripe costs more than the spares, I get my exact message back from the readings alone, whatever it holds and whichever groups are damaged. The only exception is damage that forges another capsule.
+10. The counts that come with a message are true: its spares, the groups of cost 0 that needed a swap undone, the groups of cost 1 or 2, and the highest cost of any stripe.
+11. Past that limit, or if groups are dropped, repeated, moved or cut off, I get the exact message or `beyond_repair`, whatever the message holds, apart from a chance of at most one in 2^64. No group is blamed.
+12. A capsule that's wholly flat, has no cells or is in the basic format is `beyond_repair`. Cells that don't make whole groups are `partial_group`.
+13. A capsule has a group for each 3 bytes of message, rounded up, at most 20 groups of bookkeeping, and the chosen 0 to 128 spares for each stripe, in as few stripes as will hold that.
+
 ## Other rules
+- A tie uses up its group's one swap, whether or not it's read the right way round. So nothing is promised for a group that has both a tie and a swap.
+- A group that no single swap explains isn't guessed at.
+- Checksums guard against leaks and accidents, and not against someone who forges a capsule.
 - A capsule's rates depend on the seed and on each cell's position, and not on the message.
-- A capsule whose groups have all drained flat fails with `bad_checksum`, and no group is blamed.
-- The padding's bytes are covered by the checksum, but a reader doesn't otherwise ask that they're zero.
+- A basic capsule whose groups have all drained flat fails with `bad_checksum`, and no group is blamed.
+- A basic capsule's padding is covered by the checksum, but a reader doesn't otherwise ask that it's zero.
+- A sturdy capsule with a stripe that costs more than the spares is always refused, even if only spare groups are damaged.
+- A basic message can be made up so that its cells are also a damaged sturdy capsule. Those count as damage that forges another capsule: `sturdy.decode` refuses whatever `rankcode.decode` accepts.

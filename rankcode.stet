@@ -292,7 +292,7 @@ pub inline fn group_at(cells: [u16], index: Size) -> group.Charges {
   charges
 }
 
-inline fn value_at(bytes: [u8], index: Size) -> group.Value {
+internal inline fn value_at(bytes: [u8], index: Size) -> group.Value {
   require index < bytes.size / bytes_per_group
   claim result == frame.number_at(bytes, index)
 

@@ -1,0 +1,134 @@
+// A second format, which spends some cells on repairing the groups that are lost.
+//
+//     cells = sturdy.encode("Open in 2077.", spares: 8)
+//     decoded = sturdy.decode(cells.map(charge => charge / 100))
+//
+// The message is given a checksum (envelope.stet) and spare groups (stripes.stet), and each 3 bytes
+// of that become a group of 12 cells (group.stet), as they do in the basic format.
+//
+// A group that's unreadable or flat *costs* 1, and one that reads as another value costs 2. The
+// message survives while no stripe costs more than the number of spares.
+
+pub module
+
+must not panic
+
+import ./envelope
+import ./frame { bytes_per_group }
+import ./group { Reading }
+import ./rankcode { group_at, value_at }
+import ./reed_solomon
+import ./stripes
+
+// How many spare groups each stripe has, from 0 to 128.
+pub type Spares = reed_solomon.Spares
+
+pub data Decoded {
+  message: List<u8>,
+  spares: Spares,
+  corrected_groups: Size,  // How many groups read rightly once a swap was undone.
+  repaired_groups: Size,   // How many were unreadable, flat or wrong.
+  highest_cost: Size,      // That of the worst stripe. The message is lost once it passes `spares`.
+}
+
+pub type Damaged =
+  | partial_group  // The number of cells isn't a multiple of 12.
+  | beyond_repair  // A stripe costs more than its spares, or the cells aren't a sturdy capsule.
+
+Damaged is Shown {
+  fn text(self) -> Text {
+    match self {
+      :partial_group => "{rankcode.Damaged.partial_group}"
+      :beyond_repair => "the capsule is beyond repair"
+    }
+  }
+}
+
+// Returns the charge to put in each cell. There's a group for each 3 bytes, 14 groups more, and
+// `spares` groups for each stripe. A stripe has up to 255 groups, including its spares.
+pub fn encode(message: [u8], spares: Spares) -> List<u16> {
+  bytes = bytes_for(message, spares)
+  var cells = List<u16>()
+  cells.reserve(bytes.size / bytes_per_group * group.size)
+  for index in 0..bytes.size / bytes_per_group { cells.extend(group.write(value_at(bytes, index))) }
+
+  cells
+}
+
+// Recovers a message from a reading of each cell. Only their order within each group matters, so
+// they can be on any scale.
+pub fn decode(cells: [u16]) -> Decoded fails Damaged {
+  if cells.size % group.size != 0 { fail :partial_group }
+
+  // A basic capsule can hold any groups but its last three, so it could pass for a damaged one.
+  if is_basic_capsule(cells) { fail :beyond_repair }
+
+  readings = List.filled_by(cells.size / group.size, index => read_group(group_at(cells, index)))
+  bytes = bytes_in(readings)
+  if confirm(bytes, readings) is some(decoded) { return decoded }
+
+  // The last byte has the number of spares, but it may need repair itself. So each number is tried
+  // on that byte, and on the rest only if the byte then agrees.
+  is_lost = readings.map(reading => reading is :unreadable)
+  for spares in 0..=reed_solomon.max_spares {
+    if stripes.repair_last_byte(bytes, is_lost, spares) != u8(spares) { continue }
+    repaired = stripes.repair(bytes, is_lost, spares) else continue
+    if confirm(repaired, readings) is some(decoded) { return decoded }
+  }
+
+  fail :beyond_repair
+}
+
+fn bytes_for(message: [u8], spares: Spares) -> List<u8> {
+  stripes.add_spares(envelope.wrap(message, spares), spares)
+}
+
+fn is_basic_capsule(cells: [u16]) -> Bool {
+  _ = rankcode.decode(cells) catch _ { return false }
+  true
+}
+
+// A flat group would read as an intact 0, and take two spares to repair in place of one.
+fn read_group(charges: group.Charges) -> Reading {
+  if charges.all(charge => charge == charges[0]) { :unreadable } else { group.read(charges) }
+}
+
+// An unreadable group gives zeros.
+fn bytes_in(readings: [Reading]) -> List<u8> {
+  var bytes = List.filled(readings.size * bytes_per_group, u8(0))
+  for index, reading in readings {
+    if reading is :intact(value) | :corrected(value) {
+      bytes.chunk(index, bytes_per_group).copy_from(u32(value).le_bytes()[..bytes_per_group])
+    }
+  }
+
+  bytes
+}
+
+// Returns the message in these bytes, if it matches its checksum and the readings are within repair
+// of its capsule. That capsule is worked out afresh, so nothing here trusts the repair.
+fn confirm(bytes: [u8], readings: [Reading]) -> Decoded? {
+  spares = try Spares.of(try bytes.last())
+  message = try envelope.unwrap(try stripes.contents_of(bytes, spares))
+  written = bytes_for(message, spares)
+  if written.size != readings.size * bytes_per_group { return none }
+
+  var stripe_costs = List.filled(stripes.count(readings.size), 0)
+  var corrected_groups = 0, repaired_groups = 0
+  for index, reading in readings {
+    cost = cost_of(reading, value_at(written, index))
+    stripe_costs[index % stripe_costs.size] += cost
+    if cost > 0 { repaired_groups += 1 } else if reading is :corrected(_) { corrected_groups += 1 }
+  }
+
+  highest_cost = try stripe_costs.max()
+  if highest_cost > spares { return none }
+  Decoded { message, spares, corrected_groups, repaired_groups, highest_cost }
+}
+
+fn cost_of(reading: Reading, written: group.Value) -> Int {
+  match reading {
+    :intact(value) | :corrected(value) => if value == written { 0 } else { 2 }
+    :unreadable => 1
+  }
+}

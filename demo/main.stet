@@ -4,6 +4,7 @@ import io
 import rankcode
 import rankcode/capsule { Capsule, HalfLife, Leak, Spread }
 import rankcode/group
+import rankcode/sturdy { Spares }
 
 const letter = "To whoever opens this: we planted the pear tree by the gate, so the fruit is yours. We hope that the bees are well, that the river is clean, and that you still write letters."
 
@@ -14,6 +15,7 @@ data Options {
   spread: Spread = 0.01,       // how much the cells' rates differ
   seed: Int = 0,               // chooses the cells' rates
   decades: u16 = 13,           // how long to go on
+  spares: Spares?,             // uses the sturdy format, with this many spare groups in each stripe
 }
 
 Options is cli.Cli { file as "FILE" }
@@ -25,19 +27,32 @@ fn main() -> u8 {
   options = cli.read<Options>("demo") catch e { return cli.report(e) }
   message = if options.file is some(file) { io.read(file.path()) } else { copy letter.bytes }
 
-  written = rankcode.encode(message)
+  written = if options.spares is some(spares) {
+    sturdy.encode(message, spares)
+  } else {
+    rankcode.encode(message)
+  }
+
   leak = Leak { half_life: options.half_life, spread: options.spread, seed: options.seed }
   capsule = Capsule.new(written, leak)
   Console.print(
     "{message.size.with_commas()} bytes in {(written.size / group.size).with_commas()} groups of {group.size} cells\n"
   )
 
-  print_row("year", "fullest", "corrected", "lost", "message")
+  is_sturdy = options.spares is not none
+  heading: Text = if is_sturdy {
+    with_repairs("repaired", "highest cost", "message")
+  } else {
+    "message"
+  }
+
+  print_row("year", "fullest", "corrected", "lost", heading)
   for year in 0..=10 * Int(options.decades) by 10 {
     readings = capsule.read_after(F64(year))
     fullest = readings.max() else panic("even an empty message has cells")
     wear = measure_wear(written, readings)
-    print_row("{year}", "{fullest}", "{wear.corrected}", "{wear.lost}", outcome(message, readings))
+    ending = if is_sturdy { sturdy_outcome(message, readings) } else { outcome(message, readings) }
+    print_row("{year}", "{fullest}", "{wear.corrected}", "{wear.lost}", ending)
   }
 
   0
@@ -45,7 +60,25 @@ fn main() -> u8 {
 
 fn outcome(message: [u8], readings: [u16]) -> Text {
   decoded = rankcode.decode(readings) catch e { return "refused: {e}" }
-  if decoded.message == message { "recovered" } else { "WRONG, but it matched its checksum" }
+  verdict(message, decoded.message)
+}
+
+fn sturdy_outcome(message: [u8], readings: [u16]) -> Text {
+  decoded = sturdy.decode(readings) catch e { return with_repairs("-", "-", "refused: {e}") }
+  with_repairs(
+    "{decoded.repaired_groups}",
+    "{decoded.highest_cost}",
+    verdict(message, decoded.message),
+  )
+}
+
+fn verdict(message: [u8], found: [u8]) -> Text {
+  if found == message { "recovered" } else { "WRONG, but it matched its checksum" }
+}
+
+// Puts the sturdy format's two columns before the last one.
+fn with_repairs(repaired: Str, highest_cost: Str, message: Str) -> Text {
+  "{repaired.pad_start(8)}  {highest_cost.pad_start(12)}  {message}"
 }
 
 // An experiment knows what was written, so unlike a real reader it can count the miscorrections.

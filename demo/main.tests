@@ -44,3 +44,23 @@ test "a group that reads as another value counts as lost" {
 fn concat_groups(groups: [group.Charges]) -> List<u16> {
   groups.flat_map(charges => copy charges[..])
 }
+
+test "with spares, the rows show the repairs, or dashes once the letter is refused" {
+  lines = run_demo(["--spares", "8", "--decades", "11"])
+  expect lines[0] == "174 bytes in 80 groups of 12 cells"
+  expect lines[2] == "year  fullest  corrected    lost  repaired  highest cost  message"
+  expect lines[3] == "   0    60000          0       0         0             0  recovered"
+  expect lines[13..] == [
+    " 100       68         13       4         4             4  recovered",
+    " 110       35         27      18         -             -  refused: the capsule is beyond repair",
+  ]
+}
+
+test "no spares is still the sturdy format" {
+  expect run_demo(["note.txt", "--spares", "0", "--decades", "0"]) == [
+    "5 bytes in 16 groups of 12 cells",
+    "",
+    "year  fullest  corrected    lost  repaired  highest cost  message",
+    "   0    60000          0       0         0             0  recovered",
+  ]
+}

@@ -22,6 +22,8 @@ type Polynomial = [u8; max_spares + 1]
 pub type Generator { pub readonly spares: Spares, polynomial: Polynomial }
 
 pub fn Generator.new(spares: Spares) -> Generator {
+  claim result.spares == spares
+
   var polynomial = one()
   for root in 1..=spares {
     polynomial = plus(times_x(polynomial), power_of_two(root), polynomial)

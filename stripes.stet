@@ -11,14 +11,14 @@ import parallel
 import ./frame { bytes_per_group }
 import ./reed_solomon { Generator, Position, Spares, max_size }
 
-type TooDamaged {}
-
 // How many stripes a capsule has.
 pub fn count(groups: Size) -> Size { groups.ceil_div(max_size) }
 
 // Returns the bytes of the spare groups, for as few stripes as will do, and then the contents.
 pub fn add_spares(contents: [u8], spares: Spares) -> List<u8> {
   require contents.size % bytes_per_group == 0
+  claim result.size == contents.size + 3 * spares * (contents.size / 3).ceil_div(255 - spares)
+  claim result[result.size - contents.size..] == contents
 
   columns = bytes_per_group * (contents.size / bytes_per_group).ceil_div(max_size - spares)
   generator = Generator.new(spares)
@@ -36,14 +36,17 @@ pub fn contents_of(bytes: [u8], spares: Spares) -> [u8]? {
 pub fn repair(bytes: [u8], is_lost: [Bool], spares: Spares) -> List<u8>? {
   require bytes.size == bytes_per_group * is_lost.size
 
-  columns = parallel.filled_by(
-    bytes_per_group * count(is_lost.size),
-    at => repair_column(bytes, is_lost, spares, at) else fail TooDamaged {},
-  ) catch _ {
-    return none
+  columns = bytes_per_group * count(is_lost.size)
+  attempts = parallel.filled_by(columns, at => repair_column(bytes, is_lost, spares, at))
+  var words = List<List<u8>>()
+  for at, attempt in attempts {
+    invariant words.size == at
+    invariant every done in 0..at { words[done].size == height(bytes.size, columns, done) }
+
+    words.push(try attempt)
   }
 
-  join_columns(columns, bytes.size)
+  join_columns(words, bytes.size)
 }
 
 // The same for just the last byte, which takes only one column's work.
@@ -59,6 +62,9 @@ pub fn repair_last_byte(bytes: [u8], is_lost: [Bool], spares: Spares) -> u8? {
 fn repair_column(bytes: [u8], is_lost: [Bool], spares: Spares, column: Size) -> List<u8>? {
   require bytes.size == bytes_per_group * is_lost.size
   require column < bytes_per_group * count(is_lost.size)
+  claim if result is some(word) {
+    word.size == height(bytes.size, 3 * count(is_lost.size), column)
+  }
 
   stripes = count(is_lost.size)
   var word = column_of(bytes, bytes_per_group * stripes, column), lost = List<Position>()
@@ -72,6 +78,7 @@ fn repair_column(bytes: [u8], is_lost: [Bool], spares: Spares, column: Size) -> 
 // The last row may be short.
 fn column_of<T: Plain>(items: [T], columns: Size, column: Size) -> List<T> {
   require column < columns
+  claim result.size == height(items.size, columns, column)
 
   List.filled_by(
     (items.size + columns - 1 - column) / columns,
@@ -80,5 +87,14 @@ fn column_of<T: Plain>(items: [T], columns: Size, column: Size) -> List<T> {
 }
 
 fn join_columns(columns: [List<u8>], size: Size) -> List<u8> {
+  proved require size == 0 or columns.size > 0
+  proved require every at in 0..columns.size { columns[at].size == height(size, columns.size, at) }
+  claim result.size == size
+
   List.filled_by(size, at => columns[at % columns.size][at / columns.size])
+}
+
+// How many of some items are in a column, once they're written out in rows.
+spec fn height(items: Int, columns: Int, column: Int) -> Int {
+  if columns > 0 { (items + columns - 1 - column) / columns } else { 0 }
 }

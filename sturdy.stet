@@ -47,6 +47,9 @@ Damaged is Shown {
 // Returns the charge to put in each cell. There's a group for each 3 bytes, 14 groups more, and
 // `spares` groups for each stripe. A stripe has up to 255 groups, including its spares.
 pub fn encode(message: [u8], spares: Spares) -> List<u16> {
+  claim never panics
+  claim terminates
+
   bytes = bytes_for(message, spares)
   var cells = List<u16>()
   cells.reserve(bytes.size / bytes_per_group * group.size)
@@ -58,12 +61,16 @@ pub fn encode(message: [u8], spares: Spares) -> List<u16> {
 // Recovers a message from a reading of each cell. Only their order within each group matters, so
 // they can be on any scale.
 pub fn decode(cells: [u16]) -> Decoded fails Damaged {
+  claim never panics
+  claim terminates
+  claim (fails :partial_group) == (cells.size % 12 != 0)
+
   if cells.size % group.size != 0 { fail :partial_group }
 
   // A basic capsule can hold any groups but its last three, so it could pass for a damaged one.
   if is_basic_capsule(cells) { fail :beyond_repair }
 
-  readings = List.filled_by(cells.size / group.size, index => read_group(group_at(cells, index)))
+  readings = read_groups(cells)
   bytes = bytes_in(readings)
   if confirm(bytes, readings) is some(decoded) { return decoded }
 
@@ -86,6 +93,12 @@ fn bytes_for(message: [u8], spares: Spares) -> List<u8> {
 fn is_basic_capsule(cells: [u16]) -> Bool {
   _ = rankcode.decode(cells) catch _ { return false }
   true
+}
+
+fn read_groups(cells: [u16]) -> List<Reading> {
+  var readings = List<Reading>()
+  for index in 0..cells.size / group.size { readings.push(read_group(group_at(cells, index))) }
+  readings
 }
 
 // A flat group would read as an intact 0, and take two spares to repair in place of one.

@@ -25,6 +25,8 @@ const label = "sturdy 1"
 const trailer_size = 1 + checksum_size + label.size + 1
 
 pub fn wrap(message: [u8], spares: Spares) -> List<u8> {
+  claim result == envelope_of(message, spares)
+
   checksum = sha256.sha256(message)
   padding = (-message.size).floor_mod(bytes_per_group)
   var envelope = scramble(message, checksum)
@@ -38,6 +40,11 @@ pub fn wrap(message: [u8], spares: Spares) -> List<u8> {
 
 // Returns the message, or none if it doesn't match its checksum.
 pub fn unwrap(envelope: [u8]) -> List<u8>? {
+  claim (result is not none) == is_sound(envelope)
+  claim if result is some(message) {
+    message == message_in(envelope) and sha256.sha256_of(message) == checksum_in(envelope)
+  }
+
   trailer_at = try Size.of(envelope.size - trailer_size)
   size = try Size.of(trailer_at - envelope[trailer_at])
   checksum = envelope[trailer_at + 1..][..checksum_size]
@@ -47,10 +54,77 @@ pub fn unwrap(envelope: [u8]) -> List<u8>? {
 
 // Doing this twice undoes it.
 fn scramble(bytes: [u8], checksum: [u8]) -> List<u8> {
+  claim result == scrambled(bytes, checksum)
+
   masks = List.filled_by(bytes.size.ceil_div(32), block => mask_for(checksum, block))
   List.filled_by(bytes.size, at => bytes[at] ^ masks[at / 32][at % 32])
 }
 
 fn mask_for(checksum: [u8], block: Size) -> [u8; 32] {
+  claim result[..] == mask_of(checksum, block)
+
   sha256.sha256(checksum + u64(block).le_bytes())
+}
+
+// The layout at the top of this file.
+pub spec fn envelope_of(message: [u8], spares: Spares) -> [u8] {
+  claim result.size == (message.size + 2) / 3 * 3 + 42
+
+  checksum = sha256.sha256_of(message)
+  padding: [u8] = match message.size % 3 {
+    0 => [0]
+    1 => [0, 0, 2]
+    else => [0, 1]
+  }
+
+  scrambled(message, checksum) + padding + checksum + label.bytes + [u8(spares)]
+}
+
+// Whether an envelope's message matches its checksum.
+pub spec fn is_sound(envelope: [u8]) -> Bool {
+  envelope.size >= 42
+    and envelope[envelope.size - 42] <= envelope.size - 42
+    and sha256.sha256_of(message_in(envelope)) == checksum_in(envelope)
+}
+
+pub spec fn message_in(envelope: [u8]) -> [u8] {
+  if envelope.size < 42 { return [] }
+  scrambled(
+    envelope[..max(0, envelope.size - 42 - envelope[envelope.size - 42])],
+    checksum_in(envelope),
+  )
+}
+
+pub spec fn checksum_in(envelope: [u8]) -> [u8] {
+  if envelope.size < 42 { [] } else { envelope[envelope.size - 41..envelope.size - 9] }
+}
+
+spec fn scrambled(bytes: [u8], checksum: [u8]) -> [u8] {
+  claim result.size == bytes.size
+
+  range_list(0, bytes.size)
+    .map(at => (bytes.get(at) else 0) ^ mask_of(checksum, at / 32)[at.floor_mod(32)])
+}
+
+spec fn mask_of(checksum: [u8], block: Int) -> [u8] {
+  claim result.size == 32
+
+  sha256.sha256_of(checksum + u64.wrap(block).le_bytes())
+}
+
+pub proof fn envelope_opens(message: [u8], spares: Spares) {
+  spec envelope = envelope_of(message, spares)
+  claim is_sound(envelope) and message_in(envelope) == message
+  claim checksum_in(envelope) == sha256.sha256_of(message)
+  claim envelope[envelope.size - 9] == 's' and envelope[envelope.size - 1] == spares
+
+  spec checksum = sha256.sha256_of(message)
+  prove checksum_in(envelope) == checksum
+  prove envelope[envelope.size - 42] == envelope.size - 42 - message.size
+  prove envelope[..message.size] == scrambled(message, checksum)
+  prove every at in 0..message.size {
+    scrambled(scrambled(message, checksum), checksum)[at] == message[at]
+  }
+
+  prove scrambled(scrambled(message, checksum), checksum) == message
 }

@@ -114,11 +114,11 @@ pub spec fn swapped_groups(written: [u16], readings: [u16]) -> Int {
 }
 
 // Whether these are the cells that are written for a frame's bytes.
-spec fn stores(cells: [u16], bytes: [u8]) -> Bool {
+internal spec fn stores(cells: [u16], bytes: [u8]) -> Bool {
   cells.size == bytes.size / 3 * 12 and stores_first(cells, bytes, bytes.size / 3)
 }
 
-spec fn stores_first(cells: [u16], bytes: [u8], groups: Int) -> Bool {
+internal spec fn stores_first(cells: [u16], bytes: [u8], groups: Int) -> Bool {
   every index in 0..groups {
     group.charges_at(cells, index) == group.write(frame.number_at(bytes, index))
   }

@@ -7,11 +7,14 @@
 // of that become a group of 12 cells (group.stet), as they do in the basic format.
 //
 // A group that's unreadable or flat *costs* 1, and one that reads as another value costs 2. The
-// message survives while no stripe costs more than the number of spares.
+// message survives while no stripe costs more than the number of spares. What's proved of the two
+// calls together is in sturdy_promises.stet.
 
 pub module
 
 must not panic
+
+part sturdy_promises, proofs/sturdy
 
 import ./envelope
 import ./frame { bytes_per_group }
@@ -49,11 +52,18 @@ Damaged is Shown {
 pub fn encode(message: [u8], spares: Spares) -> List<u16> {
   claim never panics
   claim terminates
+  claim rankcode.stores(result, bytes_for(message, spares))
+  claim result.size % 12 == 0 and is_least_size(result.size / 12, message.size, spares)
 
+  proof stripes_are_counted(message.size.ceil_div(3) + 14, spares)
   bytes = bytes_for(message, spares)
   var cells = List<u16>()
   cells.reserve(bytes.size / bytes_per_group * group.size)
-  for index in 0..bytes.size / bytes_per_group { cells.extend(group.write(value_at(bytes, index))) }
+  for index in 0..bytes.size / bytes_per_group {
+    invariant cells.size == index * group.size and rankcode.stores_first(cells, bytes, index)
+
+    cells.extend(group.write(value_at(bytes, index)))
+  }
 
   cells
 }
@@ -64,6 +74,9 @@ pub fn decode(cells: [u16]) -> Decoded fails Damaged {
   claim never panics
   claim terminates
   claim (fails :partial_group) == (cells.size % 12 != 0)
+  claim if succeeds {
+    is_confirmed(result, bytes_for(result.message, result.spares), readings_in(cells))
+  }
 
   if cells.size % group.size != 0 { fail :partial_group }
 
@@ -87,6 +100,9 @@ pub fn decode(cells: [u16]) -> Decoded fails Damaged {
 }
 
 fn bytes_for(message: [u8], spares: Spares) -> List<u8> {
+  claim never panics
+  claim is_laid_out(result, message, spares)
+
   stripes.add_spares(envelope.wrap(message, spares), spares)
 }
 
@@ -96,8 +112,16 @@ fn is_basic_capsule(cells: [u16]) -> Bool {
 }
 
 fn read_groups(cells: [u16]) -> List<Reading> {
+  claim result == readings_in(cells)
+
   var readings = List<Reading>()
-  for index in 0..cells.size / group.size { readings.push(read_group(group_at(cells, index))) }
+  for index in 0..cells.size / group.size {
+    invariant readings.size == index
+      and every done in 0..index { readings[done] == reading_in(cells, done) }
+
+    readings.push(read_group(group_at(cells, index)))
+  }
+
   readings
 }
 
@@ -121,6 +145,10 @@ fn bytes_in(readings: [Reading]) -> List<u8> {
 // Returns the message in these bytes, if it matches its checksum and the readings are within repair
 // of its capsule. That capsule is worked out afresh, so nothing here trusts the repair.
 fn confirm(bytes: [u8], readings: [Reading]) -> Decoded? {
+  claim if result is some(decoded) {
+    is_confirmed(decoded, bytes_for(decoded.message, decoded.spares), readings)
+  }
+
   spares = try Spares.of(try bytes.last())
   message = try envelope.unwrap(try stripes.contents_of(bytes, spares))
   written = bytes_for(message, spares)
@@ -129,6 +157,14 @@ fn confirm(bytes: [u8], readings: [Reading]) -> Decoded? {
   var stripe_costs = List.filled(stripes.count(readings.size), 0)
   var corrected_groups = 0, repaired_groups = 0
   for index, reading in readings {
+    invariant stripe_costs.size == stripes_in(readings.size)
+    invariant every stripe in 0..stripe_costs.size {
+      stripe_costs[stripe] == cost_before(written, readings, stripe, index)
+    }
+
+    invariant corrected_groups == corrected_before(written, readings, index)
+    invariant repaired_groups == repaired_before(written, readings, index)
+
     cost = cost_of(reading, value_at(written, index))
     stripe_costs[index % stripe_costs.size] += cost
     if cost > 0 { repaired_groups += 1 } else if reading is :corrected(_) { corrected_groups += 1 }

@@ -1,0 +1,99 @@
+// The terms and lemmas behind sturdy.stet's claims. Here `written` is a capsule's bytes.
+
+part of sturdy
+
+// Whether these are some spare groups, as many as the message needs, and then its envelope.
+spec fn is_laid_out(written: [u8], message: [u8], spares: Spares) -> Bool {
+  needed = message.size.ceil_div(3) + 14
+  spare_bytes = 3 * spares * needed.ceil_div(255 - spares)
+  written.size == spare_bytes + 3 * needed
+    and written[spare_bytes..] == envelope.envelope_of(message, spares)
+}
+
+// The writer counts the stripes without their spares, and the reader counts them with.
+proof fn stripes_are_counted(needed: Int, spares: Spares) {
+  require needed > 0
+
+  spec count = needed.ceil_div(255 - spares)
+  claim stripes_in(needed + spares * count) == count
+  claim needed + spares * (count - 1) > 255 * (count - 1)
+}
+
+spec fn reading_in(cells: [u16], index: Int) -> Reading {
+  charges = group.charges_at(cells, index)
+  if is_flat(charges) { :unreadable } else { group.read(charges) }
+}
+
+spec fn readings_in(cells: [u16]) -> [Reading] {
+  range_list(0, cells.size / 12).map(index => reading_in(cells, index))
+}
+
+spec fn cost_at(written: [u8], readings: [Reading], index: Int) -> Int {
+  match readings.get(index) else :unreadable {
+    :intact(value) | :corrected(value) => if value == frame.number_at(written, index) {
+      0
+    } else {
+      2
+    }
+    :unreadable => 1
+  }
+}
+
+spec fn is_corrected_at(written: [u8], readings: [Reading], index: Int) -> Bool {
+  cost_at(written, readings, index) == 0 and readings[index] is :corrected(_)
+}
+
+spec fn cost_before(written: [u8], readings: [Reading], stripe: Int, end: Int) -> Int {
+  range_list(0, end).sum(index => {
+    if is_in_stripe(index, stripe, readings.size) { cost_at(written, readings, index) } else { 0 }
+  })
+}
+
+spec fn corrected_before(written: [u8], readings: [Reading], end: Int) -> Int {
+  range_list(0, end).count(index => is_corrected_at(written, readings, index))
+}
+
+spec fn repaired_before(written: [u8], readings: [Reading], end: Int) -> Int {
+  range_list(0, end).count(index => cost_at(written, readings, index) > 0)
+}
+
+spec fn is_confirmed(decoded: Decoded, written: [u8], readings: [Reading]) -> Bool {
+  groups = readings.size
+  written.size == 3 * groups
+    and decoded.corrected_groups == corrected_before(written, readings, groups)
+    and decoded.repaired_groups == repaired_before(written, readings, groups)
+    and (every stripe in 0..stripes_in(groups) {
+      cost_before(written, readings, stripe, groups) <= decoded.highest_cost
+    })
+    and (any stripe in 0..stripes_in(groups) {
+      cost_before(written, readings, stripe, groups) == decoded.highest_cost
+    })
+    and decoded.highest_cost <= decoded.spares
+}
+
+// Comparing a group's value with the one that was written is the same as comparing their orders.
+proof fn costs_agree(fresh: [u16], written: [u8], cells: [u16], index: Int) {
+  require rankcode.stores(fresh, written), fresh.size == cells.size, 0 <= index < cells.size / 12
+  claim cost_at(written, readings_in(cells), index) == group_cost(fresh, cells, index)
+  claim is_corrected_at(written, readings_in(cells), index) == is_corrected(fresh, cells, index)
+
+  group.reading_is_exact(frame.number_at(written, index), group.charges_at(cells, index))
+}
+
+proof fn counts_agree(decoded: Decoded, fresh: [u16], written: [u8], cells: [u16]) {
+  require rankcode.stores(fresh, written), cells.size % 12 == 0
+  require is_confirmed(decoded, written, readings_in(cells))
+  claim is_true_report(decoded, fresh, cells)
+
+  spec (readings, groups) = (readings_in(cells), cells.size / 12)
+  prove every index in 0..groups {
+    cost_at(written, readings, index) == group_cost(fresh, cells, index)
+      and is_corrected_at(written, readings, index) == is_corrected(fresh, cells, index)
+  } by {
+    costs_agree(fresh, written, cells, index)
+  }
+
+  prove every stripe in 0..stripes_in(groups) {
+    cost_before(written, readings, stripe, groups) == stripe_cost(fresh, cells, stripe)
+  }
+}

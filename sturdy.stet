@@ -78,6 +78,8 @@ pub fn decode(cells: [u16]) -> Decoded fails Damaged {
     is_confirmed(result, bytes_for(result.message, result.spares), readings_in(cells))
   }
 
+  claim if rankcode.decode(cells) returns _ { fails :beyond_repair }
+
   if cells.size % group.size != 0 { fail :partial_group }
 
   // A basic capsule can hold any groups but its last three, so it could pass for a damaged one.

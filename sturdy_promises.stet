@@ -19,6 +19,28 @@ pub proof fn answer_is_true(readings: [u16]) {
   }
 }
 
+// A capsule that has drained flat is refused, whatever its size. So is one with no cells.
+pub proof fn flat_is_refused(readings: [u16]) {
+  require readings.size % 12 == 0, rankcode.has_drained_flat(readings)
+  claim decode(readings) fails :beyond_repair
+
+  if decode(readings) returns decoded {
+    flat_costs_too_much(bytes_for(decoded.message, decoded.spares), readings, decoded)
+  }
+}
+
+// A capsule in the basic format is refused whatever it holds, even with a swap in every group.
+pub proof fn basic_format_is_refused(message: [u8], readings: [u16]) {
+  require readings.size == rankcode.encode(message).size
+  require every index in 0..readings.size / 12 {
+    group.has_one_swap_at_most(group_at(rankcode.encode(message), index), group_at(readings, index))
+  }
+
+  claim decode(readings) fails :beyond_repair
+
+  rankcode.message_survives(message, readings)
+}
+
 // Whether there's a group for each 3 bytes, 14 more, and the spares of each stripe, and one stripe
 // fewer wouldn't hold that.
 pub spec fn is_least_size(groups: Int, bytes: Int, spares: Int) -> Bool {

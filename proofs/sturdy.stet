@@ -97,3 +97,43 @@ proof fn counts_agree(decoded: Decoded, fresh: [u16], written: [u8], cells: [u16
     cost_before(written, readings, stripe, groups) == stripe_cost(fresh, cells, stripe)
   }
 }
+
+// If every group costs 1, the first stripe costs 1 for each row that it has begun.
+proof fn rows_are_counted(written: [u8], readings: [Reading], rows: Int) {
+  require rows >= 0, rows * stripes_in(readings.size) < readings.size
+  require every index in 0..readings.size { readings[index] is :unreadable }
+  claim cost_before(written, readings, 0, rows * stripes_in(readings.size) + 1) > rows
+
+  spec stripes = stripes_in(readings.size)
+  if rows > 0 {
+    rows_are_counted(written, readings, rows - 1)
+    cost_only_grows(written, readings, (rows - 1) * stripes + 1, rows * stripes)
+  }
+
+  prove is_in_stripe(rows * stripes, 0, readings.size)
+}
+
+proof fn cost_only_grows(written: [u8], readings: [Reading], start: Int, end: Int) {
+  require 0 <= start <= end
+  claim cost_before(written, readings, 0, start) <= cost_before(written, readings, 0, end)
+
+  if start < end { cost_only_grows(written, readings, start, end - 1) }
+}
+
+proof fn flat_costs_too_much(written: [u8], cells: [u16], decoded: Decoded) {
+  require rankcode.has_drained_flat(cells), is_laid_out(written, decoded.message, decoded.spares)
+  claim not is_confirmed(decoded, written, readings_in(cells))
+
+  spec readings = readings_in(cells)
+  if written.size == 3 * readings.size {
+    prove every index in 0..readings.size { is_flat(group.charges_at(cells, index)) }
+    stripes_are_counted(decoded.message.size.ceil_div(3) + 14, decoded.spares)
+    rows_are_counted(written, readings, decoded.spares)
+    cost_only_grows(
+      written,
+      readings,
+      decoded.spares * stripes_in(readings.size) + 1,
+      readings.size,
+    )
+  }
+}

@@ -78,6 +78,14 @@ pub proof fn lost_checksum_is_refused(readings: [u16]) {
   }
 }
 
+// The third group from the end starts with the frame's count of zeros, which is at most 2.
+internal proof fn bad_padding_is_refused(readings: [u16]) {
+  require group.read(group.charges_at(readings, readings.size / 12 - 3)) is :intact(value)
+      | :corrected(value)
+    and value % 256 > 2
+  claim decode(readings) fails
+}
+
 // The group that `decode` blames is the first that no single swap explains, whatever was written.
 pub proof fn blame_is_exact(readings: [u16], index: Size) {
   require readings.size % group.size == 0, index < readings.size / group.size

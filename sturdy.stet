@@ -52,7 +52,7 @@ Damaged is Shown {
 pub fn encode(message: [u8], spares: Spares) -> List<u16> {
   claim never panics
   claim terminates
-  claim rankcode.stores(result, bytes_for(message, spares))
+  claim bytes_for(message, spares) returns _ and rankcode.stores(result, bytes_for(message, spares))
   claim result.size % 12 == 0 and is_least_size(result.size / 12, message.size, spares)
 
   proof stripes_are_counted(message.size.ceil_div(3) + 14, spares)
@@ -79,6 +79,11 @@ pub fn decode(cells: [u16]) -> Decoded fails Damaged {
   }
 
   claim if rankcode.decode(cells) returns _ { fails :beyond_repair }
+  claim if cells.size % 12 == 0
+      and rankcode.decode(cells) fails
+      and is_unharmed(spelled(readings_in(cells)), readings_in(cells)) {
+    succeeds and is_opened(result, spelled(readings_in(cells)))
+  }
 
   if cells.size % group.size != 0 { fail :partial_group }
 
@@ -134,8 +139,15 @@ fn read_group(charges: group.Charges) -> Reading {
 
 // An unreadable group gives zeros.
 fn bytes_in(readings: [Reading]) -> List<u8> {
+  claim result == spelled(readings)
+
   var bytes = List.filled(readings.size * bytes_per_group, u8(0))
   for index, reading in readings {
+    invariant bytes.size == 3 * readings.size
+    invariant every at in 0..bytes.size {
+      bytes[at] == if at < 3 * index { byte_of(readings, at) } else { 0 }
+    }
+
     if reading is :intact(value) | :corrected(value) {
       bytes.chunk(index, bytes_per_group).copy_from(u32(value).le_bytes()[..bytes_per_group])
     }
@@ -150,6 +162,8 @@ fn confirm(bytes: [u8], readings: [Reading]) -> Decoded? {
   claim if result is some(decoded) {
     is_confirmed(decoded, bytes_for(decoded.message, decoded.spares), readings)
   }
+
+  claim if is_unharmed(bytes, readings) { result is some(decoded) and is_opened(decoded, bytes) }
 
   spares = try Spares.of(try bytes.last())
   message = try envelope.unwrap(try stripes.contents_of(bytes, spares))
@@ -166,6 +180,9 @@ fn confirm(bytes: [u8], readings: [Reading]) -> Decoded? {
 
     invariant corrected_groups == corrected_before(written, readings, index)
     invariant repaired_groups == repaired_before(written, readings, index)
+    invariant if is_unharmed(bytes, readings) {
+      repaired_groups == 0 and every total in stripe_costs { total == 0 }
+    }
 
     cost = cost_of(reading, value_at(written, index))
     stripe_costs[index % stripe_costs.size] += cost

@@ -2,6 +2,26 @@
 
 part of sturdy
 
+// If at most one pair of cells in each group is swapped or tied, then however far they've drained,
+// decoding gives the message that was written, and nothing needs repair.
+pub proof fn swaps_cost_nothing(message: [u8], spares: Spares, readings: [u16]) {
+  require readings.size == encode(message, spares).size
+  require every index in 0..readings.size / 12 {
+    group.has_one_swap_at_most(group_at(encode(message, spares), index), group_at(readings, index))
+  }
+
+  claim decode(readings).message == message and decode(readings).spares == spares
+  claim decode(readings).repaired_groups == 0 and decode(readings).highest_cost == 0
+
+  if bytes_for(message, spares) returns written {
+    swaps_are_undone(encode(message, spares), written, readings)
+    layout_is_found(written, message, spares)
+    envelope.envelope_opens(message, spares)
+    prove is_unharmed(written, readings_in(readings))
+    label_is_not_basic(written, readings)
+  }
+}
+
 // Whatever the readings, a message is only returned if they're within repair of its own capsule,
 // and the counts are of the ways in which they differ from that capsule.
 pub proof fn answer_is_true(readings: [u16]) {

@@ -137,3 +137,82 @@ proof fn flat_costs_too_much(written: [u8], cells: [u16], decoded: Decoded) {
     )
   }
 }
+
+// The bytes that some readings spell, with zeros for those that are unreadable.
+spec fn spelled(readings: [Reading]) -> [u8] {
+  range_list(0, 3 * readings.size).map(at => byte_of(readings, at))
+}
+
+spec fn byte_of(readings: [Reading], at: Int) -> u8 {
+  value = match readings.get(at / 3) else :unreadable {
+    :intact(value) | :corrected(value) => value
+    :unreadable => 0
+  }
+
+  u8.wrap(if at % 3 == 0 { value } else if at % 3 == 1 { value / 256 } else { value / 65_536 })
+}
+
+spec fn spares_in(written: [u8]) -> Int { written.last() else 0 }
+
+spec fn envelope_in(written: [u8]) -> [u8] {
+  written[min(written.size, 3 * spares_in(written) * stripes_in(written.size / 3))..]
+}
+
+// Whether these are just the bytes that are written for the message in them, and each group reads
+// as they say.
+spec fn is_unharmed(written: [u8], readings: [Reading]) -> Bool {
+  written.size == 3 * readings.size
+    and written.size <= 1 << 48
+    and spares_in(written) <= 128
+    and envelope.is_sound(envelope_in(written))
+    and bytes_for(envelope.message_in(envelope_in(written)), spares_in(written)) returns _
+    and bytes_for(envelope.message_in(envelope_in(written)), spares_in(written)) == written
+    and every index in 0..readings.size { cost_at(written, readings, index) == 0 }
+}
+
+spec fn is_opened(decoded: Decoded, written: [u8]) -> Bool {
+  decoded.message == envelope.message_in(envelope_in(written))
+    and decoded.spares == spares_in(written)
+    and decoded.repaired_groups == 0
+    and decoded.highest_cost == 0
+}
+
+proof fn layout_is_found(written: [u8], message: [u8], spares: Spares) {
+  require is_laid_out(written, message, spares)
+  claim spares_in(written) == spares
+    and envelope_in(written) == envelope.envelope_of(message, spares)
+  claim written.size >= 42 and written[written.size - 9] == 's'
+
+  stripes_are_counted(message.size.ceil_div(3) + 14, spares)
+  envelope.envelope_opens(message, spares)
+}
+
+proof fn swaps_are_undone(fresh: [u16], written: [u8], cells: [u16]) {
+  require rankcode.stores(fresh, written), fresh.size == cells.size, written.size % 3 == 0
+  require every index in 0..cells.size / 12 {
+    group.has_one_swap_at_most(group.charges_at(fresh, index), group.charges_at(cells, index))
+  }
+
+  claim every index in 0..cells.size / 12 { cost_at(written, readings_in(cells), index) == 0 }
+  claim spelled(readings_in(cells)) == written
+
+  prove every index in 0..cells.size / 12 { cost_at(written, readings_in(cells), index) == 0 } by {
+    group.one_swap_is_corrected(frame.number_at(written, index), group.charges_at(cells, index))
+    group.one_swap_is_not_faded(frame.number_at(written, index), group.charges_at(cells, index))
+  }
+
+  prove every at in 0..written.size { byte_of(readings_in(cells), at) == written[at] } by {
+    prove cost_at(written, readings_in(cells), at / 3) == 0
+  }
+}
+
+proof fn label_is_not_basic(written: [u8], cells: [u16]) {
+  require cells.size == 4 * written.size, written.size % 3 == 0, written.size >= 9
+  require written[written.size - 9] == 's'
+  require cost_at(written, readings_in(cells), cells.size / 12 - 3) == 0
+  claim rankcode.decode(cells) fails
+
+  prove frame.number_at(written, cells.size / 12 - 3) % 256 == 's'
+
+  rankcode.bad_padding_is_refused(cells)
+}

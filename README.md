@@ -1,5 +1,5 @@
 # rankcode
-Stores a message in the *order* of cells' charges, which lasts long after any fixed threshold has failed, and corrects one swap of neighbours in each group of 12 cells. It comes with a simulated time capsule to try it on.
+Stores a message in the *order* of cells' charges, which lasts long after any fixed threshold has failed, and corrects one swap of neighbours in each group of 12 cells. A second, [sturdy format](#the-sturdy-format) also repairs groups that are lost. It comes with a simulated time capsule to try them on.
 
 Add it to your project with `stet add PATH/TO/THIS/FOLDER lab/rankcode`, and then:
 
@@ -25,9 +25,52 @@ fn main() {
 |-|-|
 | `encode(message)` | Returns a `u16` charge for each cell: 4 cells a byte, and 36 to 44 more. |
 | `decode(readings)` | Returns the message and how many groups were corrected, or fails with `partial_group`, `unreadable_group(index)` or `bad_checksum`. The readings can come from any leak model or device, on any scale. |
+| `sturdy.encode(message, spares)`, `sturdy.decode(readings)` | The same for the sturdy format, below. The two calls above are the *basic* format. |
 | `Capsule.new(cells, leak)` | Gives each cell its own rate of leaking. The same seed gives the same rates. |
 | `read_after(years)` | Returns a capsule's readings at that age. It doesn't disturb the cells. |
 | `group.write(value)`, `group.read(charges)` | The code for one group, in `lab/rankcode/group`, with no checksum, so a group that has drained flat reads as `intact(0)`. `group_at(cells, index)` picks a group out, so you can study a capsule that `decode` refuses. |
+
+## The sturdy format
+In the basic format, one lost group loses the message. This one adds spare groups, from which any others can be worked out, and its checksum has no blind spots.
+
+```stet
+import lab/rankcode/sturdy
+
+fn main() {
+  var cells = sturdy.encode("We hope that the bees are well.", spares: 8)
+  cells[120..180].fill(0)  // Five groups are lost.
+
+  decoded = sturdy.decode(cells) catch e {
+    Console.print("The message is lost: {e}")
+    return
+  }
+
+  Console.print(decoded.message.utf8_lossy())
+  Console.print("It took {decoded.highest_cost} of the {decoded.spares} spares.")
+}
+```
+
+A capsule's groups are dealt out in turn to *stripes* of up to 255, so a run of damage is shared among them. There's a group for each 3 bytes, 14 groups of bookkeeping, and your choice of 0 to 128 spares in each stripe. You get the message back if no stripe's damage costs more than that, whichever groups it's in:
+
+| A group that | Costs |
+|-|-|
+| reads as it was written, even if a swap had to be undone | 0 |
+| is unreadable, or whose 12 cells all read the same | 1 |
+| reads as another value | 2 |
+
+`sturdy.decode` needs only the readings. It returns the `message`, its `spares`, the `corrected_groups` (of cost 0, with a swap undone), the `repaired_groups` (of cost 1 or 2) and the `highest_cost` of any stripe. Or it fails with `partial_group` or `beyond_repair`. Neither format's decoder reads the other's capsules.
+
+Here's what spares cost and buy with the default leak. The years are the last before the message is first refused, and are the median of nine seeds (bench/spares.stet).
+
+| Spares | Cells for a megabyte | Years | Cells for the demo's letter | Years |
+|-|-:|-:|-:|-:|
+| The basic format | 4,194,348 | 63 | 732 | 95 |
+| 0 | 4,194,480 | 64 | 864 | 94 |
+| 2 | 4,227,648 (+0.8%) | 77 | 888 | 99 |
+| 8 | 4,330,416 (+3%) | 91 | 960 | 104 |
+| 32 | 4,796,592 (+14%) | 103 | 1,248 | 113 |
+| 64 | 5,600,688 (+34%) | 107 | 1,632 | 114 |
+| 128 | 8,423,088 (+101%) | 113 | 2,400 | 115 |
 
 ## The demo
 `stet build demo/main.stet -o tmp/demo` builds it. `tmp/demo` buries a short letter, `tmp/demo FILE` buries a file, and `--help` lists the leak's options. Here are some of its rows for a random megabyte:
@@ -40,11 +83,20 @@ fn main() {
 
 The emptiest cell starts at 5154, so by year 40 every cell is below every level that was written. One lost group loses the message, so a short one lasts longer: the letter is still read at 90 years.
 
+`--spares N` uses the sturdy format. These rows are for a megabyte with 32 spares:
+
+    year  fullest  corrected    lost  repaired  highest cost  message
+      70      586       2642       6         6             1  recovered
+     100       81      79876    7407      7407            23  recovered
+     110       42     156230   55078         -             -  refused: the capsule is beyond repair
+
 ## How it works
 - **The code.** Each 3 bytes become an order of 12 cells. Only orders whose weighted sum of inversions is a multiple of 24 are written. One adjacent swap changes that sum by an amount that says how to undo it, so nothing is searched. If no swap of neighbours would do that, the group is unreadable. group.stet has the details.
 - **Ties.** Of two equal readings, the earlier cell counts as the fuller. So a tie between two neighbours costs at most the group's one swap.
-- **The checksum.** Two swaps in a group can pass for one swap of another value, so a CRC-64 covers the whole message (frame.stet). Random damage has about one chance in 2^64 of matching it. It doesn't stop forgery.
-- **The checksum's blind spots.** Keep the cells in their places, and note how many there are, since the format doesn't record a message's size. If a message starts with eight bytes of 255 and then zeros, as the 64-bit numbers -1 and 0 do, losing or repeating a group of those zeros gives a wrong message and no error, and so can cutting it short. Records of one size that each end in their own CRC-64 can also trade places unnoticed.
+- **The basic format's checksum.** Two swaps in a group can pass for one swap of another value, so a CRC-64 covers the whole message (frame.stet). Random damage has about one chance in 2^64 of matching it. It doesn't stop forgery.
+- **That checksum's blind spots.** Keep the cells in their places, and note how many there are, since the format doesn't record a message's size. If a message starts with eight bytes of 255 and then zeros, as the 64-bit numbers -1 and 0 do, losing or repeating a group of those zeros gives a wrong message and no error, and so can cutting it short. Records of one size that each end in their own CRC-64 can also trade places unnoticed. If groups may go missing or move, use the sturdy format.
+- **Repair.** Each stripe is three words of a Reed-Solomon code, one for each of a group's bytes (stripes.stet). The number of spares is in the last group, and is found even if that's lost, by trying each number on it.
+- **The sturdy format's checksum** is the message's SHA-256 (envelope.stet). The message is also scrambled by it, so that one which spells out another capsule can't be cut down to that capsule. This hides nothing, and doesn't stop forgery.
 - **The leak.** Each charge decays exponentially, at a rate drawn from a log-normal distribution, and is read to the nearest whole number. By default the half-life is 10 years, and the rates differ by 1%.
 
 ## Speed
@@ -59,8 +111,10 @@ bench/lifetime.stet encodes and seals a megabyte, and then reads and decodes it 
 
 Large inputs use every core, unless `STET_CORES` sets a limit. The results don't depend on the cores or the processor. A capsule takes 4 bytes a cell, or 6 if it has charges that `encode` doesn't write. With a spread of several percent, a reading takes up to four times as long.
 
+The sturdy format isn't tuned like that. With 32 spares, a megabyte takes about 50 ms to encode, and 140 ms to decode at 100 years. The slowest decoding that test/sturdy_megabyte.stet finds, with 128 spares all used up, takes 0.4 s on four cores or 1 s on one.
+
 ## What's proved
-These are about the `encode` and `decode` that you call, for any message and any readings. They suppose that memory doesn't run out. Your own proofs can use the lemmas in promises.stet and group.stet, as test/caller.stet does.
+These are about the basic `encode` and `decode` that you call, for any message and any readings. They suppose that memory doesn't run out. Your own proofs can use the lemmas in promises.stet and group.stet, as test/caller.stet does.
 - If in each group at most one pair of cells is swapped or tied, and the rest are still in order, decoding succeeds and returns exactly the message that was encoded. That holds for any amount of draining, with a swap in every group or in none. `corrected_groups` is then the number of groups in which two cells rank the other way round.
 - Decoding returns a message only if it matches the checksum that was read with it. That's checked on every call, and the proof shows that nothing gets around the check.
 - A capsule that has drained flat, so that each group's cells all read the same, is refused whatever its size. So is one in which just the last three groups have, since they hold the checksum.
@@ -69,14 +123,24 @@ These are about the `encode` and `decode` that you call, for any message and any
 - `group.read` says `intact` just when the cells rank as that value's do, and `corrected` just when one pair of them ranks the other way round. Of two equal cells, the earlier ranks higher.
 - `encode` and `decode` always finish, never panic, and give the same results as the plain loops in plain.stet.
 
+These are about `sturdy.encode` and `sturdy.decode`, on the same terms. Their lemmas are in sturdy_promises.stet.
+- If in each group at most one pair of cells is swapped or tied, and the rest are still in order, decoding returns exactly the message and its spares, with nothing repaired and a highest cost of 0. That holds with no spares too.
+- Decoding returns a message only if the readings are within repair of the capsule that `sturdy.encode` writes for that very message, with its checksum. The counts are then exactly those of the differences from that capsule. That's checked on every call, and the proof shows that nothing gets around the check. That a repair *succeeds* is only tested.
+- A capsule that's wholly flat or has no cells is beyond repair. So is one that the basic `decode` accepts, as it does any basic capsule with at most one swap or tie in each group.
+- It fails with `partial_group` just when the cells don't make whole groups.
+- A capsule has the size that's given above, with as few stripes as will hold it.
+- Both calls always finish, and never panic.
+
 Less is proved of the simulation, since the prover can't follow `exp` or the bits of a float.
 - No reading exceeds the charge that was sealed in its cell. That's checked for every reading, on every call, and the proof shows that none gets around the check. It would panic if the check failed, and that it doesn't is only tested.
 - A sealed cell keeps the bits of its rate, and lies between the slowest and the fastest cell that its capsule has recorded. The polynomial's range is worked out from those two. That a rate fits its cell is checked as it's sealed.
 
 ## What's only tested
-- That the stored format stays as it is. The proofs would hold for other levels or weights too, so tests/format.tests has fixed numbers for the levels and for whole messages.
-- That heavier damage is refused: two swaps in a group, many random swaps, and groups that are missing or moved in an ordinary letter. No checksum can promise that for all damage, and this one has the blind spots above.
+- That the stored formats stay as they are. The proofs would hold for other levels, weights or spare groups too, so tests/format.tests and tests/sturdy_format.tests have fixed numbers for the levels and for whole messages.
+- That the sturdy format repairs all damage that's within its spares. The tests try every pattern of lost and wrong bytes in a short word, every split between them in full words with a few numbers of spares, and random damage of all kinds against a plain count of its cost.
+- That sturdy groups which are dropped, repeated, moved or cut off never give a wrong message. That rests on SHA-256, and is tried on the basic format's blind spot and on a message that spells out a capsule.
+- That the basic format refuses heavier damage: two swaps in a group, many random swaps, and groups that are missing or moved in an ordinary letter. No checksum can promise that for all damage, and this one has the blind spots above.
 - That a seed gives the same readings as it always has, by fixed numbers, and that the simulation has the half-life and spread that you ask for.
 - That a capsule reads exactly as a plain simulation does. test/compare.sh checks that, and the code, on whole megabytes in optimized builds: with AVX-512, without it, and on one core.
 - The facts about floats behind the simulation, which test/floats.sh tries on every F32 in their range. `exp2` never rises as its exponent falls, which is why a reading never rises with age. Every rate that can be drawn fits a cell, given that `random` keeps its normal numbers within 5.8, which is tried on its farthest draws. The polynomial brackets the true fraction at every rate, though only for a sample of 80 ages with four ranges each.
-- That a megabyte takes no more than seconds, by test/megabyte.stet.
+- That a megabyte takes no more than seconds, by test/megabyte.stet and test/sturdy_megabyte.stet.

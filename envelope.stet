@@ -119,12 +119,7 @@ pub proof fn envelope_opens(message: [u8], spares: Spares) {
   claim envelope[envelope.size - 9] == 's' and envelope[envelope.size - 1] == spares
 
   spec checksum = sha256.sha256_of(message)
-  prove checksum_in(envelope) == checksum
-  prove envelope[envelope.size - 42] == envelope.size - 42 - message.size
-  prove envelope[..message.size] == scrambled(message, checksum)
   prove every at in 0..message.size {
     scrambled(scrambled(message, checksum), checksum)[at] == message[at]
   }
-
-  prove scrambled(scrambled(message, checksum), checksum) == message
 }

@@ -89,8 +89,6 @@ fn find_locator(syndromes: [u8], lost: [Position]) -> (Polynomial, Spares)? {
 
   var adjustment = locator, count = lost.size
   for step in lost.size..syndromes.size {
-    invariant lost.size <= count <= step
-
     adjustment = times_x(adjustment)
     mismatch = product_term(locator, syndromes, step)
     reciprocal = field.inverse(mismatch) else continue

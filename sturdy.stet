@@ -74,11 +74,15 @@ pub fn decode(cells: [u16]) -> Decoded fails Damaged {
   claim never panics
   claim terminates
   claim (fails :partial_group) == (cells.size % 12 != 0)
+
+  // A message only comes with true counts, from readings that are within repair of its capsule.
   claim if succeeds {
     is_confirmed(result, bytes_for(result.message, result.spares), readings_in(cells))
   }
 
   claim if rankcode.decode(cells) returns _ { fails :beyond_repair }
+
+  // Readings that need no repair are accepted.
   claim if cells.size % 12 == 0
       and rankcode.decode(cells) fails
       and is_unharmed(spelled(readings_in(cells)), readings_in(cells)) {
@@ -143,7 +147,6 @@ fn bytes_in(readings: [Reading]) -> List<u8> {
 
   var bytes = List.filled(readings.size * bytes_per_group, u8(0))
   for index, reading in readings {
-    invariant bytes.size == 3 * readings.size
     invariant every at in 0..bytes.size {
       bytes[at] == if at < 3 * index { byte_of(readings, at) } else { 0 }
     }

@@ -17,8 +17,10 @@ pub proof fn swaps_cost_nothing(message: [u8], spares: Spares, readings: [u16]) 
     swaps_are_undone(encode(message, spares), written, readings)
     layout_is_found(written, message, spares)
     envelope.envelope_opens(message, spares)
-    prove is_unharmed(written, readings_in(readings))
     label_is_not_basic(written, readings)
+
+    // So `decode` accepts the bytes as it reads them, before it tries any repair.
+    prove is_unharmed(written, readings_in(readings))
   }
 }
 

@@ -109,8 +109,6 @@ proof fn rows_are_counted(written: [u8], readings: [Reading], rows: Int) {
     rows_are_counted(written, readings, rows - 1)
     cost_only_grows(written, readings, (rows - 1) * stripes + 1, rows * stripes)
   }
-
-  prove is_in_stripe(rows * stripes, 0, readings.size)
 }
 
 proof fn cost_only_grows(written: [u8], readings: [Reading], start: Int, end: Int) {
@@ -126,8 +124,6 @@ proof fn flat_costs_too_much(written: [u8], cells: [u16], decoded: Decoded) {
 
   spec readings = readings_in(cells)
   if written.size == 3 * readings.size {
-    prove every index in 0..readings.size { is_flat(group.charges_at(cells, index)) }
-    stripes_are_counted(decoded.message.size.ceil_div(3) + 14, decoded.spares)
     rows_are_counted(written, readings, decoded.spares)
     cost_only_grows(
       written,
@@ -182,9 +178,6 @@ proof fn layout_is_found(written: [u8], message: [u8], spares: Spares) {
   claim spares_in(written) == spares
     and envelope_in(written) == envelope.envelope_of(message, spares)
   claim written.size >= 42 and written[written.size - 9] == 's'
-
-  stripes_are_counted(message.size.ceil_div(3) + 14, spares)
-  envelope.envelope_opens(message, spares)
 }
 
 proof fn swaps_are_undone(fresh: [u16], written: [u8], cells: [u16]) {
@@ -200,10 +193,6 @@ proof fn swaps_are_undone(fresh: [u16], written: [u8], cells: [u16]) {
     group.one_swap_is_corrected(frame.number_at(written, index), group.charges_at(cells, index))
     group.one_swap_is_not_faded(frame.number_at(written, index), group.charges_at(cells, index))
   }
-
-  prove every at in 0..written.size { byte_of(readings_in(cells), at) == written[at] } by {
-    prove cost_at(written, readings_in(cells), at / 3) == 0
-  }
 }
 
 proof fn label_is_not_basic(written: [u8], cells: [u16]) {
@@ -211,8 +200,6 @@ proof fn label_is_not_basic(written: [u8], cells: [u16]) {
   require written[written.size - 9] == 's'
   require cost_at(written, readings_in(cells), cells.size / 12 - 3) == 0
   claim rankcode.decode(cells) fails
-
-  prove frame.number_at(written, cells.size / 12 - 3) % 256 == 's'
 
   rankcode.bad_padding_is_refused(cells)
 }

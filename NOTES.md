@@ -1,7 +1,7 @@
 # Notes
 
 ## Open questions about the spec
-None.
+- Should a cell that's written below the floor rise to it? The ticket's formula would raise it: a charge of 0 with a floor of 1000 would read 500 after one half-life. Rule 5 says that no cell gains charge, and the ticket doesn't lift that, so such a cell keeps the charge that was written. In either format, this only matters with a floor above 5154, the emptiest level.
 
 ## Rules that must always hold
 The basic format is that of `rankcode.encode`, and the sturdy format is that of `sturdy.encode`.
@@ -11,8 +11,8 @@ The basic format is that of `rankcode.encode`, and the sturdy format is that of 
 2. If two cells that are neighbours in rank trade places or tie, I still get my message back, even if that happens in every group at once. In the sturdy format neither this nor draining costs anything, so it holds with no spares.
 3. I'm never handed a message that doesn't match the checksum stored with it. In the basic format heavier damage is an error, apart from the checksum's blind spots that README.md lists, and so is a capsule whose checksum has drained flat.
 4. No readings, however damaged, crash a decoder.
-5. A simulated cell never gains charge, and the same seed always gives the same capsule.
-6. A megabyte is encoded, aged and decoded or refused within seconds, with any spares and any damage.
+5. A simulated cell never gains charge, whatever the floor, and the same seed always gives the same capsule. The same cells, leak and age give the same readings on any number of cores.
+6. A megabyte is encoded, aged and decoded or refused within seconds, with any spares, any floor and any damage.
 7. A capsule that's written today is read by every later version, so neither stored format ever changes.
 
 ### In the basic format
@@ -27,11 +27,17 @@ A capsule of G groups has S stripes, where S is G / 255 rounded up, and group i 
 12. A capsule that's wholly flat, has no cells or is in the basic format is `beyond_repair`. Cells that don't make whole groups are `partial_group`.
 13. A capsule has a group for each 3 bytes of message, rounded up, at most 20 groups of bookkeeping, and the chosen 0 to 128 spares for each stripe, in as few stripes as will hold that.
 
+### With a floor
+The floor is a whole number from 0 to 65,535, which is the same for all of a capsule's cells, and is 0 unless I give one. No decoder is told it.
+
+14. A cell that's written at or above the floor reads as the floor, plus what a charge of the gap between them would read in that cell with no floor. So it never sinks below the floor, and a floor of 0 changes no reading.
+15. A cell that's written below the floor reads as it was written, at every age.
+
 ## Other rules
 - A tie uses up its group's one swap, whether or not it's read the right way round. So nothing is promised for a group that has both a tie and a swap.
 - A group that no single swap explains isn't guessed at.
 - Checksums guard against leaks and accidents, and not against someone who forges a capsule.
-- A capsule's rates depend on the seed and on each cell's position, and not on the message.
+- A capsule's rates depend on the seed and on each cell's position, and not on the message or the floor.
 - A basic capsule whose groups have all drained flat fails with `bad_checksum`, and no group is blamed.
 - A basic capsule's padding is covered by the checksum, but a reader doesn't otherwise ask that it's zero.
 - A sturdy capsule with a stripe that costs more than the spares is always refused, even if only spare groups are damaged.

@@ -1,6 +1,7 @@
 import crc
 import random
 import ./rankcode
+import ./sturdy
 
 const letter = "To whoever opens this: we hope that the bees are well."
 
@@ -12,6 +13,37 @@ test "with no spread, each half-life halves every charge" {
   capsule = Capsule.new([60_000, 1000, 7], Leak { half_life: 4.0, spread: 0.0 })
   expect capsule.read_after(8.0) == [15_000, 250, 2]
   expect capsule.read_after(2.0) == [42_426, 707, 5]
+}
+
+test "each half-life halves the gap between a charge and the floor" {
+  capsule = Capsule.new([60_000, 30_720, 9000], Leak { spread: 0.0, floor: 1000 })
+  expect capsule.read_after(0.0) == [60_000, 30_720, 9000]
+  expect capsule.read_after(10.0) == [30_500, 15_860, 5000]
+  expect capsule.read_after(30.0) == [8375, 4715, 2000]
+  expect capsule.read_after(1000.0) == [1000, 1000, 1000]
+}
+
+test "the gap above a high floor is rounded as any charge is" {
+  capsule = Capsule.new([65_535, 50_000, 40_002], Leak { spread: 0.0, floor: 40_001 })
+  expect capsule.read_after(5.0) == [58_056, 47_071, 40_002]
+  expect capsule.read_after(30.0) == [43_193, 41_251, 40_001]
+}
+
+test "a cell at or below the floor keeps its charge" {
+  years = each(0.0, 10.0, 1000.0, F64.max_value())
+  expect Capsule.new([0, 999, 1000], Leak { floor: 1000 }).read_after(years) == [0, 999, 1000]
+
+  cells = rankcode.encode(letter)
+  expect Capsule.new(cells, Leak { floor: each(60_000, 65_535) }).read_after(years) == cells
+}
+
+test "in the end, each cell has just its trapped charge" (
+  cells: List<u16>,
+  seed: Int,
+  floor: Floor,
+) {
+  capsule = Capsule.new(cells, Leak { spread: 1.0, seed, floor })
+  expect capsule.read_after(F64.max_value()) == cells.map(charge => min(charge, floor))
 }
 
 test "no cell gains charge" (cells: List<u16>, leak: Leak, a: Years, b: Years) {
@@ -116,6 +148,21 @@ test "at no age is a wrong message returned" (message: List<u8>, seed: Int) {
   }
 }
 
+// A floor above some of the levels leaves those cells in order, while all of the others tie.
+test "at no floor is a wrong message returned" (message: List<u8>, seed: Int) {
+  var rng = random.new(seed)
+  leak = Leak { seed, floor: u16(rng.below(65_536)) }
+  years = 200.0 * rng.float()
+
+  basic = Capsule.new(rankcode.encode(message), leak).read_after(years)
+  if (rankcode.decode(basic) catch _ { none }) is some(decoded) {
+    expect decoded.message == message
+  }
+
+  spared = Capsule.new(sturdy.encode(message, 8), leak).read_after(years)
+  if (sturdy.decode(spared) catch _ { none }) is some(decoded) { expect decoded.message == message }
+}
+
 // The plain simulation, which takes one cell at a time.
 fn plain_readings(cells: [u16], leak: Leak, years: Years) -> List<u16> {
   var rng = random.new(leak.seed), normals = List<F32>()
@@ -126,9 +173,12 @@ fn plain_readings(cells: [u16], leak: Leak, years: Years) -> List<u16> {
 
   half_lives = F32(years / leak.half_life)
   List.filled_by(cells.size, cell => {
+    if cells[cell] < leak.floor { return cells[cell] }
+
     rate = (F32(leak.spread) * normals[cell]).exp()
-    charge = F32(cells[cell]) * (-half_lives * rate).exp2()
-    u16(charge.round().to_int(0, cells[cell]) else panic("a cell gained charge"))
+    gap = cells[cell] - leak.floor
+    left = F32(gap) * (-half_lives * rate).exp2()
+    u16(left.round().to_int(0, gap) else panic("a cell gained charge")) + leak.floor
   })
 }
 
@@ -145,10 +195,13 @@ test "a realistic capsule reads as the plain simulation does" (seed: Int) {
     List.filled_by(rng.below(400), _ => u16(rng.below(65_536)))
   }
 
-  leak = Leak { spread: [0.0, 0.001, 0.01, 0.03, 0.1][rng.below(5)], seed }
-  capsule = Capsule.new(cells, leak)
-  for years in [10.0, 10.0 * rng.float(), 200.0 * rng.float()] {
-    expect capsule.read_after(years) == plain_readings(cells, leak, years)
+  spread = [0.0, 0.001, 0.01, 0.03, 0.1][rng.below(5)]
+  for floor in [0, rng.below(65_536)] {
+    leak = Leak { spread, seed, floor: u16(floor) }
+    capsule = Capsule.new(cells, leak)
+    for years in [10.0, 10.0 * rng.float(), 200.0 * rng.float()] {
+      expect capsule.read_after(years) == plain_readings(cells, leak, years)
+    }
   }
 }
 
@@ -170,6 +223,13 @@ test "half a unit of charge rounds up, whether few cells have one or all do" {
   odd = each(1, 40, 1000)
   cells = List.filled_by(1000, cell => if cell < odd { u16(5) } else { u16(4) })
   expect Capsule.new(cells, Leak { spread: 0.0 }).read_after(10.0) == cells.map(n => n - 2)
+}
+
+test "half a unit above the floor rounds up, whether the floor is odd or even" {
+  odd = each(1, 40, 1000)
+  floor: Floor = each(1, 40_000, 65_529)
+  cells = List.filled_by(1000, cell => if cell < odd { floor + 5 } else { floor + 4 })
+  expect Capsule.new(cells, Leak { spread: 0.0, floor }).read_after(10.0) == cells.map(n => n - 2)
 }
 
 // Estimated readings rely on this.

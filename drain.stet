@@ -5,6 +5,8 @@
 // the same reading, that's the rule's answer too, and only the other cells need the rule itself.
 // Either way, each reading is checked against what was written. bench/floats.stet tries the
 // bracket.
+//
+// With a floor, all of that is done to the part of each charge that's above it.
 
 import masks
 import ./sealed { Charge }
@@ -34,19 +36,22 @@ pub fn readings(
   charges: [u16],
   deviation: F64,
   half_lives: F32,
+  floor: u16,
 ) -> List<u16> {
   require charges.is_empty() or charges.size == cells.size
   claim result.size == cells.size
-  claim every at in 0..cells.size { result[at] <= charge_in(cells, charges, at) }
+  claim every at in 0..cells.size {
+    could_be_left(result[at], charge_in(cells, charges, at), floor)
+  }
 
   age = Age { half_lives, bracket: Bracket.of(deviation, F64(half_lives)) }
   var out = List.filled(cells.size, u16(0))
   out.parallel_chunks(cells_per_job, (start, edit job) => {
     end = start + job.size
     if charges.is_empty() {
-      read_levels(cells[start..end], age, edit job)
+      read_levels(cells[start..end], floor, age, edit job)
     } else {
-      read_charges(cells[start..end], charges[start..end], age, edit job)
+      read_charges(cells[start..end], charges[start..end], floor, age, edit job)
     }
   })
 
@@ -95,18 +100,36 @@ internal inline fn Bracket.lower_end(self, rate: F32) -> F32 {
   sum
 }
 
-simd fn read_levels(cells: [sealed.Cell], age: Age, edit out: [u16]) {
+simd fn read_levels(cells: [sealed.Cell], floor: u16, age: Age, edit out: [u16]) {
   require cells.size == out.size, out.size <= cells_per_job
-  claim every at in 0..out.size { out[at] <= sealed.level(cells[at]) }
+  claim every at in 0..out.size { could_be_left(out[at], sealed.level(cells[at]), floor) }
 
-  read_job(cells, at => sealed.level(cells[at]), age, edit out)
+  read_with_floor(cells, at => sealed.level(cells[at]), floor, age, edit out)
 }
 
-simd fn read_charges(cells: [sealed.Cell], charges: [u16], age: Age, edit out: [u16]) {
+simd fn read_charges(cells: [sealed.Cell], charges: [u16], floor: u16, age: Age, edit out: [u16]) {
   require cells.size == out.size, charges.size == out.size, out.size <= cells_per_job
-  claim every at in 0..out.size { out[at] <= charges[at] }
+  claim every at in 0..out.size { could_be_left(out[at], charges[at], floor) }
 
-  read_job(cells, at => charges[at], age, edit out)
+  read_with_floor(cells, at => charges[at], floor, age, edit out)
+}
+
+// A cell's charge up to the floor is trapped, and only the rest leaks.
+inline fn read_with_floor(
+  cells: [sealed.Cell],
+  written: fn(Int) -> Charge,
+  floor: Charge,
+  age: Age,
+  edit out: [u16],
+) {
+  require cells.size == out.size, out.size <= cells_per_job
+  claim every at in 0..out.size { could_be_left(out[at], written(at), floor) }
+
+  // This only saves time.
+  if floor == 0 { return read_job(cells, written, age, edit out) }
+
+  read_job(cells, at => written(at) - min(written(at), floor), age, edit out)
+  for at in 0..out.size { out[at] += u16(min(written(at), floor)) }
 }
 
 inline fn read_job(cells: [sealed.Cell], written: fn(Int) -> Charge, age: Age, edit out: [u16]) {
@@ -180,6 +203,11 @@ inline fn Doubts.settle(edit self, work_out: fn(Int)) {
       @add(row, cells & (cells - 1))
     }
   }
+}
+
+// A leak adds no charge, and takes none that's trapped.
+pub spec fn could_be_left(left: Int, written: Int, floor: Int) -> Bool {
+  min(written, floor) <= left <= written
 }
 
 // What was written in a cell.

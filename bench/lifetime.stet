@@ -8,13 +8,14 @@
 import cli
 import random
 import rankcode
-import rankcode/capsule { Capsule, Leak, Spread }
+import rankcode/capsule { Capsule, Floor, Leak, Spread }
 
 // Encodes and buries messages, and decodes each at every tenth year from 0 to 100.
 data Options {
   rounds: u32 = 200,       // how many messages to bury
   bytes: u32 = 1_048_576,  // the size of each
   spread: Spread = 0.01,   // how much the cells' rates differ
+  floor: Floor = 0,        // the charge at which the cells settle
 }
 
 Options is cli.Cli
@@ -39,7 +40,7 @@ fn main() -> u8 {
     cells = timed(edit times.encode, () => rankcode.encode(message))
 
     start = Clock.monotonic()
-    capsule = Capsule.new(cells, Leak { spread: options.spread, seed })
+    capsule = Capsule.new(cells, Leak { spread: options.spread, seed, floor: options.floor })
     times.seal += Clock.monotonic() - start
 
     for decade, edit tally in tallies {

@@ -2,7 +2,7 @@
 import cli
 import io
 import rankcode
-import rankcode/capsule { Capsule, HalfLife, Leak, Spread }
+import rankcode/capsule { Capsule, Floor, HalfLife, Leak, Spread }
 import rankcode/group
 import rankcode/sturdy { Spares }
 
@@ -11,9 +11,10 @@ const letter = "To whoever opens this: we planted the pear tree by the gate, so 
 // Buries a message in a simulated capsule, and reads it back every ten years.
 data Options {
   file: cli.File?,             // the message, in place of a short letter
-  half_life: HalfLife = 10.0,  // the years in which a typical cell loses half of its charge
+  half_life: HalfLife = 10.0,  // the years in which a typical cell drains halfway to the floor
   spread: Spread = 0.01,       // how much the cells' rates differ
   seed: Int = 0,               // chooses the cells' rates
+  floor: Floor = 0,            // the charge at which the cells settle, from 0 to 65535
   decades: u16 = 13,           // how long to go on
   spares: Spares?,             // uses the sturdy format, with this many spare groups in each stripe
 }
@@ -33,7 +34,13 @@ fn main() -> u8 {
     rankcode.encode(message)
   }
 
-  leak = Leak { half_life: options.half_life, spread: options.spread, seed: options.seed }
+  leak = Leak {
+    half_life: options.half_life,
+    spread: options.spread,
+    seed: options.seed,
+    floor: options.floor,
+  }
+
   capsule = Capsule.new(written, leak)
   Console.print(
     "{message.size.with_commas()} bytes in {(written.size / group.size).with_commas()} groups of {group.size} cells\n"

@@ -1,19 +1,24 @@
 import system { FakeDisk, FakeEnv, FakeLog, FakeStdout }
 
-// Returns the lines that the demo prints, on a disk that has one note.
-fn run_demo(take arguments: List<Text>) -> List<Text> {
-  var stdout = FakeStdout.new(), disk = FakeDisk.new()
+data Run { code: u8, printed: List<Text>, logged: List<Text> }
+
+// Runs the demo on a disk that has one note.
+fn try_demo(take arguments: List<Text>) -> Run {
+  var stdout = FakeStdout.new(), log = FakeLog.new(), disk = FakeDisk.new()
   disk.files["note.txt"] = copy "hello".bytes
   env = FakeEnv { arguments, trusts_arguments: true }
-  code = with Console = edit stdout,
-      Log = FakeLog.new(),
-      Env = env,
-      Fs, Disk, FileInfo = edit disk {
+  code = with Console = edit stdout, Log = edit log, Env = env, Fs, Disk, FileInfo = edit disk {
     main()
   }
 
-  expect code == 0
-  stdout.out.utf8_lossy().lines().map(line => "{line}")
+  Run { code, printed: stdout.out.utf8_lossy().lines().map(line => "{line}"), logged: log.lines }
+}
+
+// Returns the lines that the demo prints, in a run that has to succeed.
+fn run_demo(take arguments: List<Text>) -> List<Text> {
+  run = try_demo(arguments)
+  expect run.code == 0
+  run.printed
 }
 
 test "the letter is recovered for 90 years, and then refused" {
@@ -63,4 +68,33 @@ test "no spares is still the sturdy format" {
     "year  fullest  corrected    lost  repaired  highest cost  message",
     "   0    60000          0       0         0             0  recovered",
   ]
+}
+
+test "a floor of 0 changes nothing" {
+  expect run_demo(["--floor", "0"]) == run_demo([])
+  expect run_demo(["--floor", "0", "--spares", "8"]) == run_demo(["--spares", "8"])
+}
+
+test "with a floor of 3000, the letter lasts another decade" {
+  lines = run_demo(["--floor", "3000"])
+  expect lines[2] == "year  fullest  corrected    lost  message"
+  expect lines[13..15] == [
+    " 100     3067          3       0  recovered",
+    " 110     3034         24       9  refused: group 6 has more damage than one swap",
+  ]
+}
+
+test "a floor works with spares" {
+  expect run_demo(["--floor", "3000", "--spares", "8"])[13]
+    == " 100     3065          7       1         1             1  recovered"
+}
+
+test "under the highest floor, no cell changes" {
+  expect run_demo(["--floor", "65535"])[16] == " 130    60000          0       0  recovered"
+}
+
+test "a floor that's out of range or isn't whole is refused" {
+  run = try_demo(["--floor", each("65536", "-1", "2.5")])
+  expect run.code == 2 and run.printed.is_empty()
+  expect run.logged.size == 1 and run.logged[0].contains("--floor")
 }

@@ -3,10 +3,13 @@
 import crc
 import random
 import rankcode { Damaged }
-import rankcode/capsule { Capsule, Leak }
+import rankcode/capsule { Capsule, Floor, Leak }
 import rankcode/group
 
 type Outcome = recovered(Int) | refused(Damaged)
+
+// There's one for each spread. They lie below the levels, on one and among them.
+const floors: [Floor; 5] = [3000, 1, 40_001, 5154, 7000]
 
 fn main() {
   check_fixed_numbers()
@@ -23,12 +26,21 @@ fn main() {
       }
     }
 
-    follow(cells, Leak { spread, seed }, readings => check_decoding(message, cells, readings))
+    for floor in [0, floors[seed]] {
+      follow(
+        cells,
+        Leak { spread, seed, floor },
+        readings => check_decoding(message, cells, readings),
+      )
+    }
   }
 
   // These charges aren't levels, so the capsule keeps them another way.
   var rng = random.new(9)
-  follow(List.filled_by(1_000_003, _ => u16(rng.below(65_536))), Leak { half_life: 33.3 }, _ => {})
+  charges = List.filled_by(1_000_003, _ => u16(rng.below(65_536)))
+  for floor in [u16(0), 3001, 65_535] {
+    follow(charges, Leak { half_life: 33.3, floor }, _ => {})
+  }
 }
 
 // These never change, on any processor or any number of cores. The first is of the stored format,
@@ -55,13 +67,19 @@ fn follow(cells: [u16], leak: Leak, check: fn([u16])) {
     readings = capsule.read_after(years)
     half_lives = F32(years / leak.half_life)
     for cell, written in cells {
-      if F32(readings[cell]) != (F32(written) * (-half_lives * rates[cell]).exp2()).round() {
+      if F32(readings[cell])
+          != plain_reading(written, leak.floor, (-half_lives * rates[cell]).exp2()) {
         panic("cell {cell} is misread after {years} years of {leak}")
       }
     }
 
     check(readings)
   }
+}
+
+fn plain_reading(written: u16, floor: Floor, fraction: F32) -> F32 {
+  if written < floor { return F32(written) }
+  (F32(written - floor) * fraction).round() + F32(floor)
 }
 
 fn plain_rates(count: Size, leak: Leak) -> List<F32> {

@@ -98,3 +98,13 @@ test "a floor that's out of range or isn't whole is refused" {
   expect run.code == 2 and run.printed.is_empty()
   expect run.logged.size == 1 and run.logged[0].contains("--floor")
 }
+
+test "once the letter has settled at the floor, both formats refuse it" {
+  basic = Capsule.new(rankcode.encode(letter), Leak { floor: 3000 }).read_after(300.0)
+  expect basic.all(charge => charge == 3000)
+  expect rankcode.decode(basic) fails :bad_checksum
+
+  spared = Capsule.new(sturdy.encode(letter, 8), Leak { floor: 3000 }).read_after(300.0)
+  expect spared.all(charge => charge == 3000)
+  expect sturdy.decode(spared) fails :beyond_repair
+}

@@ -1,0 +1,53 @@
+// Ages a megabyte above a floor, as a user of the package would, and times it in each format.
+import random
+import rankcode
+import rankcode/capsule { Capsule, Floor, Leak, Years }
+import rankcode/sturdy { Spares }
+
+// These lie below the levels that are written, among them and above them.
+const floors: [Floor; 4] = [3000, 7000, 40_001, 65_535]
+
+fn main() {
+  var rng = random.new(2077)
+  message = rng.bytes(1 << 20)
+  compare_with_lowered(rankcode.encode(message))
+  for floor in floors {
+    for years in [100.0, 300.0] {
+      time_lifetime(message, none, floor, years)
+      time_lifetime(message, 128, floor, years)
+    }
+  }
+}
+
+fn compare_with_lowered(cells: [u16]) {
+  floored = Capsule.new(copy cells, Leak { seed: 7, floor: 3000 })
+  lowered = Capsule.new(cells.map(charge => charge - 3000), Leak { seed: 7 })
+  for years in [0.0, 50.0, 100.0] {
+    if floored.read_after(years) != lowered.read_after(years).map(charge => charge + 3000) {
+      panic("at {years} years, a cell doesn't read 3000 more than it would with no floor")
+    }
+  }
+}
+
+// If `spares` is none, it uses the basic format.
+fn time_lifetime(message: [u8], spares: Spares?, floor: Floor, years: Years) {
+  start = Clock.monotonic()
+  cells = if spares is some(count) {
+    sturdy.encode(message, count)
+  } else {
+    rankcode.encode(message)
+  }
+
+  readings = Capsule.new(cells, Leak { floor }).read_after(years)
+  outcome = decode(readings, spares is not none) catch _ { none }
+  took = Clock.monotonic() - start
+
+  format = if spares is none { "basic" } else { "sturdy" }
+  Console.print("{format}, a floor of {floor}, {years} years: {took}")
+  if outcome is some(found) and found != message { panic("the message changed") }
+  if took > 10s { panic("that took too long") }
+}
+
+fn decode(readings: [u16], is_sturdy: Bool) -> List<u8> {
+  if is_sturdy { sturdy.decode(readings).message } else { rankcode.decode(readings).message }
+}

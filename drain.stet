@@ -48,10 +48,18 @@ pub fn readings(
   var out = List.filled(cells.size, u16(0))
   out.parallel_chunks(cells_per_job, (start, edit job) => {
     end = start + job.size
-    if charges.is_empty() {
-      read_levels(cells[start..end], floor, age, edit job)
+    if floor > 0 {
+      written = if charges.is_empty() {
+        levels_in(cells[start..end])
+      } else {
+        copy charges[start..end]
+      }
+
+      read_with_floor(cells[start..end], written, floor, age, edit job)
+    } else if charges.is_empty() {
+      read_levels(cells[start..end], age, edit job)
     } else {
-      read_charges(cells[start..end], charges[start..end], floor, age, edit job)
+      read_charges(cells[start..end], charges[start..end], age, edit job)
     }
   })
 
@@ -100,36 +108,36 @@ internal inline fn Bracket.lower_end(self, rate: F32) -> F32 {
   sum
 }
 
-simd fn read_levels(cells: [sealed.Cell], floor: u16, age: Age, edit out: [u16]) {
-  require cells.size == out.size, out.size <= cells_per_job
-  claim every at in 0..out.size { could_be_left(out[at], sealed.level(cells[at]), floor) }
-
-  read_with_floor(cells, at => sealed.level(cells[at]), floor, age, edit out)
-}
-
-simd fn read_charges(cells: [sealed.Cell], charges: [u16], floor: u16, age: Age, edit out: [u16]) {
-  require cells.size == out.size, charges.size == out.size, out.size <= cells_per_job
-  claim every at in 0..out.size { could_be_left(out[at], charges[at], floor) }
-
-  read_with_floor(cells, at => charges[at], floor, age, edit out)
-}
-
-// A cell's charge up to the floor is trapped, and only the rest leaks.
-inline fn read_with_floor(
+// A cell's charge up to the floor is trapped, and only the rest leaks. These loops are kept out of
+// `read_charges`, where they cost it its 512-bit vectors, and so 40% more time even with no floor.
+simd fn read_with_floor(
   cells: [sealed.Cell],
-  written: fn(Int) -> Charge,
-  floor: Charge,
+  charges: [u16],
+  floor: u16,
   age: Age,
   edit out: [u16],
 ) {
+  require cells.size == out.size, charges.size == out.size, out.size <= cells_per_job
+  claim every at in 0..out.size { could_be_left(out[at], charges[at], floor) }
+
+  read_charges(cells, charges.map(charge => charge - min(charge, floor)), age, edit out)
+  for at in 0..out.size { out[at] += min(charges[at], floor) }
+}
+
+simd fn levels_in(cells: [sealed.Cell]) -> List<u16> { cells.map(cell => u16(sealed.level(cell))) }
+
+simd fn read_levels(cells: [sealed.Cell], age: Age, edit out: [u16]) {
   require cells.size == out.size, out.size <= cells_per_job
-  claim every at in 0..out.size { could_be_left(out[at], written(at), floor) }
+  claim every at in 0..out.size { out[at] <= sealed.level(cells[at]) }
 
-  // This only saves time.
-  if floor == 0 { return read_job(cells, written, age, edit out) }
+  read_job(cells, at => sealed.level(cells[at]), age, edit out)
+}
 
-  read_job(cells, at => written(at) - min(written(at), floor), age, edit out)
-  for at in 0..out.size { out[at] += u16(min(written(at), floor)) }
+simd fn read_charges(cells: [sealed.Cell], charges: [u16], age: Age, edit out: [u16]) {
+  require cells.size == out.size, charges.size == out.size, out.size <= cells_per_job
+  claim every at in 0..out.size { out[at] <= charges[at] }
+
+  read_job(cells, at => charges[at], age, edit out)
 }
 
 inline fn read_job(cells: [sealed.Cell], written: fn(Int) -> Charge, age: Age, edit out: [u16]) {

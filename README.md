@@ -26,7 +26,7 @@ fn main() {
 | `encode(message)` | Returns a `u16` charge for each cell: 4 cells a byte, and 36 to 44 more. |
 | `decode(readings)` | Returns the message and how many groups were corrected, or fails with `partial_group`, `unreadable_group(index)` or `bad_checksum`. The readings can come from any leak model or device, on any scale. |
 | `sturdy.encode(message, spares)`, `sturdy.decode(readings)` | The same for the sturdy format, below. The two calls above are the *basic* format. |
-| `Capsule.new(cells, leak)` | Gives each cell its own rate of leaking. The same seed gives the same rates. |
+| `Capsule.new(cells, leak)` | Gives each cell its own rate of leaking. The same seed gives the same rates. A `Leak` has a `half_life`, a `spread`, a `seed` and a `floor`, and you can leave any of them out. |
 | `read_after(years)` | Returns a capsule's readings at that age. It doesn't disturb the cells. |
 | `group.write(value)`, `group.read(charges)` | The code for one group, in `lab/rankcode/group`, with no checksum, so a group that has drained flat reads as `intact(0)`. `group_at(cells, index)` picks a group out, so you can study a capsule that `decode` refuses. |
 
@@ -90,6 +90,12 @@ The emptiest cell starts at 5154, so by year 40 every cell is below every level 
      100       81      79876    7407      7407            23  recovered
      110       42     156230   55078         -             -  refused: the capsule is beyond repair
 
+`--floor N` lets the cells settle at that charge, in either format. Here's the letter with a floor of 3000:
+
+    year  fullest  corrected    lost  message
+     100     3067          3       0  recovered
+     110     3034         24       9  refused: group 6 has more damage than one swap
+
 ## How it works
 - **The code.** Each 3 bytes become an order of 12 cells. Only orders whose weighted sum of inversions is a multiple of 24 are written. One adjacent swap changes that sum by an amount that says how to undo it, so nothing is searched. If no swap of neighbours would do that, the group is unreadable. group.stet has the details.
 - **Ties.** Of two equal readings, the earlier cell counts as the fuller. So a tie between two neighbours costs at most the group's one swap.
@@ -97,7 +103,8 @@ The emptiest cell starts at 5154, so by year 40 every cell is below every level 
 - **That checksum's blind spots.** Keep the cells in their places, and note how many there are, since the format doesn't record a message's size. If a message starts with eight bytes of 255 and then zeros, as the 64-bit numbers -1 and 0 do, losing or repeating a group of those zeros gives a wrong message and no error, and so can cutting it short. Records of one size that each end in their own CRC-64 can also trade places unnoticed. If groups may go missing or move, use the sturdy format.
 - **Repair.** Each stripe is three words of a Reed-Solomon code, one for each of a group's bytes (stripes.stet). The number of spares is in the last group, and is found even if that's lost, by trying each number on it.
 - **The sturdy format's checksum** is the message's SHA-256 (envelope.stet). The message is also scrambled by it, so that one which spells out another capsule can't be cut down to that capsule. This hides nothing, and doesn't stop forgery.
-- **The leak.** Each charge decays exponentially, at a rate drawn from a log-normal distribution, and is read to the nearest whole number. By default the half-life is 10 years, and the rates differ by 1%.
+- **The leak.** The gap between each charge and the floor decays exponentially, at a rate drawn from a log-normal distribution. A reading is what's left of the gap, to the nearest whole number, plus the floor. By default the half-life is 10 years, the rates differ by 1%, and the floor is 0.
+- **The floor** is the charge that stays trapped in a cell, as in `Leak { floor: 3000 }`. It's a whole number from 0 to 65,535, is the same for all of a capsule's cells, and has no effect on their rates. Neither decoder is told it. No cell gains charge, so **one that's written below the floor keeps its charge**, and doesn't rise to it. Both formats write charges from 5154 to 60000, so with a floor of 60000 or more they never age.
 
 ## Speed
 bench/lifetime.stet encodes and seals a megabyte, and then reads and decodes it at every tenth year from 0 to 100. On an x86-64 server with AVX-512, that takes about 10 ms on four cores or 30 ms on one, and 28 MB.
@@ -109,7 +116,7 @@ bench/lifetime.stet encodes and seals a megabyte, and then reads and decodes it 
 | `read_after` | 0.45 ms | A polynomial settles nearly every reading, and `exp2` does the rest (drain.stet) |
 | `decode` | 0.3 ms | As `encode`, and then the worn groups one at a time |
 
-Large inputs use every core, unless `STET_CORES` sets a limit. The results don't depend on the cores or the processor. A capsule takes 4 bytes a cell, or 6 if it has charges that `encode` doesn't write. With a spread of several percent, a reading takes up to four times as long.
+Large inputs use every core, unless `STET_CORES` sets a limit. The results don't depend on the cores or the processor. A capsule takes 4 bytes a cell, or 6 if it has charges that `encode` doesn't write. With a spread of several percent, a reading takes up to four times as long. With a floor above 0, a reading of the default leak takes nearly twice as long.
 
 The sturdy format isn't tuned like that. With 32 spares, a megabyte takes about 50 ms to encode, and 140 ms to decode at 100 years. The slowest decoding that test/sturdy_megabyte.stet finds, with 128 spares all used up, takes 0.4 s on four cores or 1 s on one.
 
@@ -133,6 +140,7 @@ These are about `sturdy.encode` and `sturdy.decode`, on the same terms. Their le
 
 Less is proved of the simulation, since the prover can't follow `exp` or the bits of a float.
 - No reading exceeds the charge that was sealed in its cell. That's checked for every reading, on every call, and the proof shows that none gets around the check. It would panic if the check failed, and that it doesn't is only tested.
+- A cell that's written at or above the floor never reads below it, and one that's written below the floor always reads as it was written. Where a reading lies between the floor and the charge is only tested.
 - A sealed cell keeps the bits of its rate, and lies between the slowest and the fastest cell that its capsule has recorded. The polynomial's range is worked out from those two. That a rate fits its cell is checked as it's sealed.
 
 ## What's only tested
@@ -141,6 +149,6 @@ Less is proved of the simulation, since the prover can't follow `exp` or the bit
 - That sturdy groups which are dropped, repeated, moved or cut off never give a wrong message. That rests on SHA-256, and is tried on the basic format's blind spot and on a message that spells out a capsule.
 - That the basic format refuses heavier damage: two swaps in a group, many random swaps, and groups that are missing or moved in an ordinary letter. No checksum can promise that for all damage, and this one has the blind spots above.
 - That a seed gives the same readings as it always has, by fixed numbers, and that the simulation has the half-life and spread that you ask for.
-- That a capsule reads exactly as a plain simulation does. test/compare.sh checks that, and the code, on whole megabytes in optimized builds: with AVX-512, without it, and on one core.
+- That a capsule reads exactly as a plain simulation does, with a floor or without. test/compare.sh checks that, and the code, on whole megabytes in optimized builds: with AVX-512, without it, and on one core.
 - The facts about floats behind the simulation, which test/floats.sh tries on every F32 in their range. `exp2` never rises as its exponent falls, which is why a reading never rises with age. Every rate that can be drawn fits a cell, given that `random` keeps its normal numbers within 5.8, which is tried on its farthest draws. The polynomial brackets the true fraction at every rate, though only for a sample of 80 ages with four ranges each.
-- That a megabyte takes no more than seconds, by test/megabyte.stet and test/sturdy_megabyte.stet.
+- That a megabyte takes no more than seconds, by test/megabyte.stet, test/sturdy_megabyte.stet and test/floor_megabyte.stet.

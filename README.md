@@ -100,7 +100,7 @@ The emptiest cell starts at 5154, so by year 40 every cell is below every level 
 - **The code.** Each 3 bytes become an order of 12 cells. Only orders whose weighted sum of inversions is a multiple of 24 are written. One adjacent swap changes that sum by an amount that says how to undo it, so nothing is searched. If no swap of neighbours would do that, the group is unreadable. group.stet has the details.
 - **Ties.** Of two equal readings, the earlier cell counts as the fuller. So a tie between two neighbours costs at most the group's one swap.
 - **The basic format's checksum.** Two swaps in a group can pass for one swap of another value, so a CRC-64 covers the whole message (frame.stet). Random damage has about one chance in 2^64 of matching it. It doesn't stop forgery.
-- **That checksum's blind spots.** Keep the cells in their places, and note how many there are, since the format doesn't record a message's size. If a message starts with eight bytes of 255 and then zeros, as the 64-bit numbers -1 and 0 do, losing or repeating a group of those zeros gives a wrong message and no error, and so can cutting it short. Records of one size that each end in their own CRC-64 can also trade places unnoticed. If groups may go missing or move, use the sturdy format.
+- **That checksum's blind spots.** Keep the cells in their places, and note how many there are, since the format doesn't record a message's size. If a message starts with eight bytes of 255 and then zeros, as the 64-bit numbers -1 and 0 do, losing or repeating a group of those zeros gives a wrong message and no error, and so can cutting it short. Records of one size that each end in their own CRC-64 can trade places or replace each other unnoticed, and a cut after the first can be missed too. Even in a random message, a few pairs of groups that are a multiple of 32,767 apart can trade places unnoticed: a megabyte has about a dozen. If groups may go missing or move, use the sturdy format.
 - **Repair.** Each stripe is three words of a Reed-Solomon code, one for each of a group's bytes (stripes.stet). The number of spares is in the last group, and is found even if that's lost, by trying each number on it.
 - **The sturdy format's checksum** is the message's SHA-256 (envelope.stet). The message is also scrambled by it, so that one which spells out another capsule can't be cut down to that capsule. This hides nothing, and doesn't stop forgery.
 - **The leak.** The gap between each charge and the floor decays exponentially, at a rate drawn from a log-normal distribution. A reading is what's left of the gap, to the nearest whole number, plus the floor. By default the half-life is 10 years, the rates differ by 1%, and the floor is 0.
@@ -121,27 +121,33 @@ Large inputs use every core, unless `STET_CORES` sets a limit. The results don't
 The sturdy format isn't tuned like that. With 32 spares, a megabyte takes about 50 ms to encode, and 140 ms to decode at 100 years. The slowest decoding that test/sturdy_megabyte.stet finds, with 128 spares all used up, takes 0.4 s on four cores or 1 s on one.
 
 ## What's proved
-These are about the basic `encode` and `decode` that you call, for any message and any readings. They suppose that memory doesn't run out. Your own proofs can use the lemmas in promises.stet and group.stet, as test/caller.stet does.
-- If in each group at most one pair of cells is swapped or tied, and the rest are still in order, decoding succeeds and returns exactly the message that was encoded. That holds for any amount of draining, with a swap in every group or in none. `corrected_groups` is then the number of groups in which two cells rank the other way round.
-- Decoding returns a message only if it matches the checksum that was read with it. That's checked on every call, and the proof shows that nothing gets around the check.
-- A capsule that has drained flat, so that each group's cells all read the same, is refused whatever its size. So is one in which just the last three groups have, since they hold the checksum.
-- Groups that are nearly empty tend to read as zeros, so a checksum of 0 is refused if three cells read the same in one of its groups.
-- `decode` fails with `partial_group` just when the cells don't make whole groups. Otherwise, if there's a group that no single swap explains, it names the first. Any other failure is `bad_checksum`.
-- `group.read` says `intact` just when the cells rank as that value's do, and `corrected` just when one pair of them ranks the other way round. Of two equal cells, the earlier ranks higher.
-- `encode` and `decode` always finish, never panic, and give the same results as the plain loops in plain.stet.
+These hold for the calls that you make, with any message and any readings, so long as memory doesn't run out. Your own proofs can use the lemmas in promises.stet, sturdy_promises.stet and group.stet, as test/caller.stet does.
 
-These are about `sturdy.encode` and `sturdy.decode`, on the same terms. Their lemmas are in sturdy_promises.stet.
-- If in each group at most one pair of cells is swapped or tied, and the rest are still in order, decoding returns exactly the message and its spares, with nothing repaired and a highest cost of 0. That holds with no spares too.
-- Decoding returns a message only if the readings are within repair of the capsule that `sturdy.encode` writes for that very message, with its checksum. The counts are then exactly those of the differences from that capsule. That's checked on every call, and the proof shows that nothing gets around the check. That a repair *succeeds* is only tested.
-- A capsule that's wholly flat or has no cells is beyond repair. So is one that the basic `decode` accepts, as it does any basic capsule with at most one swap or tie in each group.
-- It fails with `partial_group` just when the cells don't make whole groups.
+Here a group is *lightly worn* if its cells still read in the order that was written, with no ties, except that one pair of **neighbours in rank** may be swapped or tied. It doesn't matter how much charge they've lost.
+
+**In both formats**
+- If every group is lightly worn, decoding succeeds and returns exactly the message that was encoded.
+- A capsule that has no cells, or has drained flat so that each group's cells all read the same, is refused.
+- Decoding fails with `partial_group` just when the cells don't make whole groups.
+- Encoding and decoding always finish, and never panic.
+
+**In the basic format**
+- A message is returned only if it matches the checksum that was read with it. That's checked on every call, and the proof shows that nothing gets around the check. After heavier damage **a wrong message can still match**, as in the blind spots above.
+- If every group is lightly worn, `corrected_groups` is the number in which two cells rank the other way round. Of two equal cells the earlier ranks higher, so a tie isn't always counted.
+- The last three groups hold the checksum, so a capsule is refused if they're all flat. Nearly flat groups tend to read as zeros, so it's also refused if the checksum reads as 0 and one of those groups has three equal cells.
+- If the cells make whole groups, `unreadable_group` names the first that's more than one swap from every value. Any other failure is `bad_checksum`. A damaged group that passes for another value isn't named.
+- `group.read` says `intact(value)` just when the cells rank as that value's do, and `corrected(value)` just when they're one swap of neighbours from that. After heavier damage, it may not be the value that was written.
+- `encode` and `decode` give the same results as the plain loops in plain.stet.
+
+**In the sturdy format**
+- If every group is lightly worn, decoding reports the spares that you chose, with nothing repaired and a highest cost of 0. So light wear needs no spares.
+- A message is returned only if the readings match the capsule that `sturdy.encode` writes for it, apart from damage that its spares cover. The counts are exactly those of that damage. That's checked on every call, and the proof shows that nothing gets around the check. **That a repair succeeds is only tested.**
+- Whatever the basic `decode` accepts is `beyond_repair`. That includes any basic capsule whose groups are all lightly worn.
 - A capsule has the size that's given above, with as few stripes as will hold it.
-- Both calls always finish, and never panic.
 
-Less is proved of the simulation, since the prover can't follow `exp` or the bits of a float.
-- No reading exceeds the charge that was sealed in its cell. That's checked for every reading, on every call, and the proof shows that none gets around the check. It would panic if the check failed, and that it doesn't is only tested.
-- A cell that's written at or above the floor never reads below it, and one that's written below the floor always reads as it was written. Where a reading lies between the floor and the charge is only tested.
-- A sealed cell keeps the bits of its rate, and lies between the slowest and the fastest cell that its capsule has recorded. The polynomial's range is worked out from those two. That a rate fits its cell is checked as it's sealed.
+**In the simulation,** only the limits of a reading are proved, since the prover can't follow `exp` or the bits of a float. That cells leak as you asked, and that sealing and reading never panic, is only tested.
+- No reading exceeds the charge that was sealed in its cell. That's checked for every reading, on every call, and the proof shows that none gets around the check. The call would panic if the check failed.
+- A cell that's written at or above the floor never reads below it, and one that's written below the floor always reads as it was written.
 
 ## What's only tested
 - That the stored formats stay as they are. The proofs would hold for other levels, weights or spare groups too, so tests/format.tests and tests/sturdy_format.tests have fixed numbers for the levels and for whole messages.

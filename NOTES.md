@@ -9,7 +9,7 @@ The basic format is that of `rankcode.encode`, and the sturdy format is that of 
 ### In both formats
 1. However the cells drain, if each group stays in order, I get back exactly the message that I wrote.
 2. If two cells that are neighbours in rank trade places or tie, I still get my message back, even if that happens in every group at once. In the sturdy format neither this nor draining costs anything, so it holds with no spares.
-3. I'm never handed a message that doesn't match the checksum stored with it. In the basic format heavier damage is an error, apart from the checksum's blind spots that README.md lists, and so is a capsule whose checksum has drained flat.
+3. I'm never handed a message that doesn't match the checksum stored with it. In the basic format, a capsule whose checksum has drained flat is refused, and random heavier damage has about one chance in 2^64 of passing. Other damage can give a wrong message that matches, even if no cell moves.
 4. No readings, however damaged, crash a decoder.
 5. A simulated cell never gains charge, whatever the floor, and the same seed always gives the same capsule. The same cells, leak and age give the same readings on any number of cores.
 6. A megabyte is encoded, aged and decoded or refused within seconds, with any spares, any floor and any damage.

@@ -100,7 +100,11 @@ The emptiest cell starts at 5154, so by year 40 every cell is below every level 
 - **The code.** Each 3 bytes become an order of 12 cells. Only orders whose weighted sum of inversions is a multiple of 24 are written. One adjacent swap changes that sum by an amount that says how to undo it, so nothing is searched. If no swap of neighbours would do that, the group is unreadable. group.stet has the details.
 - **Ties.** Of two equal readings, the earlier cell counts as the fuller. So a tie between two neighbours costs at most the group's one swap.
 - **The basic format's checksum.** Two swaps in a group can pass for one swap of another value, so a CRC-64 covers the whole message (frame.stet). Random damage has about one chance in 2^64 of matching it. It doesn't stop forgery.
-- **That checksum's blind spots.** Keep the cells in their places, and note how many there are, since the format doesn't record a message's size. If a message starts with eight bytes of 255 and then zeros, as the 64-bit numbers -1 and 0 do, losing or repeating a group of those zeros gives a wrong message and no error, and so can cutting it short. Records of one size that each end in their own CRC-64 can trade places or replace each other unnoticed, and a cut after the first can be missed too. Even in a random message, a few pairs of groups that are a multiple of 32,767 apart can trade places unnoticed: a megabyte has about a dozen. If groups may go missing or move, use the sturdy format.
+- **That checksum's blind spots.** Some damage leaves readings that another message could have given, and that message is then returned as good. **These are only examples, and keeping the cells in their places doesn't rule blind spots out.**
+  - If three groups in a row hold the bytes 128, 66, 15, 135, 215, 149, 87, 108, 201, and go flat where they are, those bytes come back as zeros.
+  - The format doesn't record a message's size, so note how many cells there are. If a message starts with eight bytes of 255 and then zeros, as the 64-bit numbers -1 and 0 do, losing or repeating a group of those zeros gives a wrong message and no error, and so can cutting it short.
+  - Records of one size that each end in their own CRC-64 can trade places or replace each other unnoticed, and a cut after the first can be missed too.
+  - Even in a random message, a few pairs of groups that are a multiple of 32,767 apart can trade places unnoticed: a megabyte has about a dozen. If groups may go missing or move, use the sturdy format.
 - **Repair.** Each stripe is three words of a Reed-Solomon code, one for each of a group's bytes (stripes.stet). The number of spares is in the last group, and is found even if that's lost, by trying each number on it.
 - **The sturdy format's checksum** is the message's SHA-256 (envelope.stet). The message is also scrambled by it, so that one which spells out another capsule can't be cut down to that capsule. This hides nothing, and doesn't stop forgery.
 - **The leak.** The gap between each charge and the floor decays exponentially, at a rate drawn from a log-normal distribution. A reading is what's left of the gap, to the nearest whole number, plus the floor. By default the half-life is 10 years, the rates differ by 1%, and the floor is 0.
@@ -153,7 +157,7 @@ Here a group is *lightly worn* if its cells still read in the order that was wri
 - That the stored formats stay as they are. The proofs would hold for other levels, weights or spare groups too, so tests/format.tests and tests/sturdy_format.tests have fixed numbers for the levels and for whole messages.
 - That the sturdy format repairs all damage that's within its spares. The tests try every pattern of lost and wrong bytes in a short word, every split between them in full words with a few numbers of spares, and random damage of all kinds against a plain count of its cost.
 - That sturdy groups which are dropped, repeated, moved or cut off never give a wrong message. That rests on SHA-256, and is tried on the basic format's blind spot and on a message that spells out a capsule.
-- That the basic format refuses heavier damage: two swaps in a group, many random swaps, and groups that are missing or moved in an ordinary letter. No checksum can promise that for all damage, and this one has the blind spots above.
+- That the basic format refuses heavier damage: two swaps in a group, many random swaps, and groups that are missing or moved in an ordinary letter. No checksum can promise that for all damage, and this one has blind spots, such as those above. The chance of one in 2^64 comes from the checksum's size, and is too small to test.
 - That a seed gives the same readings as it always has, by fixed numbers, and that the simulation has the half-life and spread that you ask for.
 - That a capsule reads exactly as a plain simulation does, with a floor or without. test/compare.sh checks that, and the code, on whole megabytes in optimized builds: with AVX-512, without it, and on one core.
 - The facts about floats behind the simulation, which test/floats.sh tries on every F32 in their range. `exp2` never rises as its exponent falls, which is why a reading never rises with age. Every rate that can be drawn fits a cell, given that `random` keeps its normal numbers within 5.8, which is tried on its farthest draws. The polynomial brackets the true fraction at every rate, though only for a sample of 80 ages with four ranges each.

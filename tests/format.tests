@@ -62,9 +62,19 @@ test "a long message is written as the cells that have this checksum" {
   expect rankcode.decode(cells).message == message
 }
 
-// The frame doesn't hold the message's size, and a CRC has blind spots. In these two tests the
-// damaged cells are exactly another message's, so no reader of this format could refuse them.
-// NOTES.md puts that to the owner.
+// The frame doesn't hold the message's size, and a CRC has blind spots. In these examples the
+// readings are exactly those of another message, so no reader of this format could tell them apart.
+
+test "three groups that go flat in their places can pass for zeros" {
+  // These nine bytes are the CRC's own polynomial, so they add nothing to it.
+  var cells = rankcode.encode(concat(["abc", [128, 66, 15, 135, 215, 149, 87, 108, 201], "def"]))
+  other = concat(["abc", [u8(0); 9], "def"])
+  var other_cells = rankcode.encode(other)
+  cells[12..48].fill(0)
+  other_cells[12..48].fill(0)
+  expect cells == other_cells
+  expect rankcode.decode(cells) == Decoded { message: other, corrected_groups: 0 }
+}
 
 fn words(numbers: [Int]) -> List<u8> { numbers.flat_map(n => copy u64.wrap(n).le_bytes()[..]) }
 

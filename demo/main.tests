@@ -3,9 +3,9 @@ import system { FakeDisk, FakeEnv, FakeLog, FakeStdout }
 data Run { code: u8, printed: List<Text>, logged: List<Text> }
 
 // Runs the demo on a disk that has one note.
-fn try_demo(take arguments: List<Text>) -> Run {
+fn try_demo(take arguments: List<Text>, note: [u8] = "hello") -> Run {
   var stdout = FakeStdout.new(), log = FakeLog.new(), disk = FakeDisk.new()
-  disk.files["note.txt"] = copy "hello".bytes
+  disk.files["note.txt"] = copy note
   env = FakeEnv { arguments, trusts_arguments: true }
   code = with Console = edit stdout, Log = edit log, Env = env, Fs, Disk, FileInfo = edit disk {
     main()
@@ -15,8 +15,8 @@ fn try_demo(take arguments: List<Text>) -> Run {
 }
 
 // Returns the lines that the demo prints, in a run that has to succeed.
-fn run_demo(take arguments: List<Text>) -> List<Text> {
-  run = try_demo(arguments)
+fn run_demo(take arguments: List<Text>, note: [u8] = "hello") -> List<Text> {
+  run = try_demo(arguments, note)
   expect run.code == 0
   run.printed
 }
@@ -48,6 +48,21 @@ test "a group that reads as another value counts as lost" {
 
 fn concat_groups(groups: [group.Charges]) -> List<u16> {
   groups.flat_map(charges => copy charges[..])
+}
+
+test "groups of zeros count as lost once they're flat" {
+  lines = run_demo(["note.txt", "--decades", "18"], List.filled(300, u8(0)))
+  expect lines[0] == "300 bytes in 103 groups of 12 cells"
+  expect lines[19].starts_with(" 160        1          1       3  refused: ")
+  expect lines[20].starts_with(" 170        1          0      87  refused: ")
+  expect lines[21].starts_with(" 180        0          0     103  refused: ")
+}
+
+test "a sturdy group that held 0 counts as lost once it's flat" {
+  lines = run_demo(["note.txt", "--spares", "2", "--decades", "20"], [0])
+  expect lines[0] == "1 bytes in 17 groups of 12 cells"
+  expect lines[23]
+    == " 200        0          0      17         -             -  refused: the capsule is beyond repair"
 }
 
 test "with spares, the rows show the repairs, or dashes once the letter is refused" {

@@ -1,4 +1,7 @@
 // Buries a message in a simulated capsule, and tries to read it back as the decades pass.
+
+part wear_proofs
+
 import cli
 import io
 import rankcode
@@ -90,10 +93,22 @@ fn with_repairs(repaired: Str, highest_cost: Str, message: Str) -> Text {
 
 // An experiment knows what was written, so unlike a real reader it can count the miscorrections.
 fn measure_wear(written: [u16], readings: [u16]) -> Wear {
+  // In either format, the lost groups are just those that a sturdy capsule would have to repair.
+  claim result.lost == lost_before(written, readings, written.size / 12)
+  claim result.corrected == corrected_before(written, readings, written.size / 12)
+
+  // A dead capsule has no good groups, whatever it held.
+  claim if rankcode.has_drained_flat(readings) { result.lost == written.size / 12 }
+
   var wear = Wear {}
   for index in 0..written.size / group.size {
+    invariant wear.lost == lost_before(written, readings, index)
+    invariant wear.corrected == corrected_before(written, readings, index)
+    invariant if rankcode.has_drained_flat(readings) { wear.lost == index }
+
     :intact(original) =
       group.read(rankcode.group_at(written, index)) else panic("it's newly written")
+    proof reading_gives_cost(written, readings, index, original)
     match group.read(rankcode.group_at(readings, index)) {
       :intact(value) if value == original => {}
       :corrected(value) if value == original => wear.corrected += 1

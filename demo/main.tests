@@ -1,3 +1,4 @@
+import random
 import system { FakeDisk, FakeEnv, FakeLog, FakeStdout }
 
 data Run { code: u8, printed: List<Text>, logged: List<Text> }
@@ -63,6 +64,33 @@ test "a sturdy group that held 0 counts as lost once it's flat" {
   expect lines[0] == "1 bytes in 17 groups of 12 cells"
   expect lines[23]
     == " 200        0          0      17         -             -  refused: the capsule is beyond repair"
+}
+
+test "no row shows fewer groups lost than are flat, with any message, format or floor" (
+  text: List<u8>,
+  spares: Spares?,
+  seed: Int,
+) {
+  // A group only goes flat if none of its cells is below the floor, so most of these are that low.
+  var rng = random.new(seed)
+  floor = u16(rng.below(6000))
+  message = text + List.filled(rng.below(30), u8(0))
+  var arguments: List<Text> = ["note.txt", "--decades=20", "--floor={floor}", "--seed={seed}"]
+  if spares is some(count) { arguments.push("--spares={count}") }
+  rows = run_demo(arguments, message)[3..]
+
+  written = if spares is some(count) {
+    sturdy.encode(message, count)
+  } else {
+    rankcode.encode(message)
+  }
+
+  buried = Capsule.new(written, Leak { seed, floor })
+  for decade in 0..=20 {
+    readings = buried.read_after(10.0 * F64(decade))
+    flat = readings.chunks(12).filter(cells => cells.min() == cells.max()).size
+    expect rows[decade].words().list()[3].to_int() is some(lost) and lost >= flat
+  }
 }
 
 test "with spares, the rows show the repairs, or dashes once the letter is refused" {

@@ -33,6 +33,9 @@ The floor is a whole number from 0 to 65,535, which is the same for all of a cap
 14. A cell that's written at or above the floor reads as the floor, plus what a charge of the gap between them would read in that cell with no floor. So it never sinks below the floor, and a floor of 0 changes no reading.
 15. A cell that's written below the floor reads as it was written, at every age.
 
+### In the demo
+16. A group is counted as lost just if it's unreadable, reads as another value, or has 12 cells that all read the same. So a flat group never counts as good, whatever the message, format or floor.
+
 ## Other rules
 - A tie uses up its group's one swap, whether or not it's read the right way round. So nothing is promised for a group that has both a tie and a swap.
 - A group that no single swap explains isn't guessed at.

@@ -83,6 +83,10 @@ Here's what spares cost and buy with the default leak. The years are the last be
 
 The emptiest cell starts at 5154, so by year 40 every cell is below every level that was written. One lost group loses the message, so a short one lasts longer: the letter is still read at 90 years.
 
+In either format, **lost** counts the groups that are unreadable, read as another value or are *flat*, which means that their 12 cells all read the same. A flat group is lost whatever it held, though the basic decoder takes it for three zeros, and may be right by luck. **corrected** counts the other groups that needed a swap undone.
+
+Ties favour zeros in the basic format, since equal cells rank in the order that stores 0. A file of zeros shows far less wear than the cells really have, so **a random file is the fair test of a device.**
+
 `--spares N` uses the sturdy format. These rows are for a megabyte with 32 spares:
 
     year  fullest  corrected    lost  repaired  highest cost  message
@@ -152,6 +156,8 @@ Here a group is *lightly worn* if its cells still read in the order that was wri
 **In the simulation,** only the limits of a reading are proved, since the prover can't follow `exp` or the bits of a float. That cells leak as you asked, and that sealing and reading never panic, is only tested.
 - No reading exceeds the charge that was sealed in its cell. That's checked for every reading, on every call, and the proof shows that none gets around the check. The call would panic if the check failed.
 - A cell that's written at or above the floor never reads below it, and one that's written below the floor always reads as it was written.
+
+**In the demo,** the counts of lost and corrected groups are exactly as [defined above](#the-demo), so a flat group never counts as good. That the rows show those counts is only tested.
 
 ## What's only tested
 - That the stored formats stay as they are. The proofs would hold for other levels, weights or spare groups too, so tests/format.tests and tests/sturdy_format.tests have fixed numbers for the levels and for whole messages.

@@ -136,6 +136,32 @@ test "under the highest floor, no cell changes" {
   expect run_demo(["--floor", "65535"])[16] == " 130    60000          0       0  recovered"
 }
 
+fn floor_warning(floor: Floor, cells: Int) -> Text {
+  "warning: with --floor {floor}, {cells} of the 12 cells in each group are written below the floor and never change, so the lifetimes shown may be too long"
+}
+
+test "there's no warning unless the floor is above the emptiest level" {
+  options = each("", "--floor 3000", "--floor 5154")
+  format = each("", "--spares 8")
+  run = try_demo("{options} {format}".words().map(word => "{word}"))
+  expect run.code == 0 and run.logged.is_empty()
+}
+
+test "a higher floor gets one warning, of how many cells never change" {
+  (floor, cells) = each((5155, 1), (38_400, 9), (38_401, 10), (65_535, 12))
+  format = each("", "--spares 8")
+  run = try_demo("--floor {floor} {format}".words().map(word => "{word}"))
+  expect run.code == 0
+  expect run.logged == [floor_warning(u16(floor), cells)]
+}
+
+test "a letter that a floor keeps for 1,000 years comes with a warning" {
+  run = try_demo(["--floor", "40001", "--decades", "100"])
+  expect run.code == 0 and run.printed.size == 104
+  expect run.printed[103] == "1000    40001         34       0  recovered"
+  expect run.logged == [floor_warning(40_001, 10)]
+}
+
 test "a floor that's out of range or isn't whole is refused" {
   run = try_demo(["--floor", each("65536", "-1", "2.5")])
   expect run.code == 2 and run.printed.is_empty()

@@ -22,6 +22,15 @@ fn run_demo(take arguments: List<Text>, note: [u8] = "hello") -> List<Text> {
   run.printed
 }
 
+fn with_spares(take arguments: List<Text>, spares: Spares?) -> List<Text> {
+  if spares is some(count) { arguments.push("--spares={count}") }
+  arguments
+}
+
+fn cells_for(message: [u8], spares: Spares?) -> List<u16> {
+  if spares is some(count) { sturdy.encode(message, count) } else { rankcode.encode(message) }
+}
+
 test "the letter is recovered for 90 years, and then refused" {
   lines = run_demo([])
   expect lines[0] == "174 bytes in 61 groups of 12 cells"
@@ -75,17 +84,10 @@ test "no row shows fewer groups lost than are flat, with any message, format or 
   var rng = random.new(seed)
   floor = u16(rng.below(6000))
   message = text + List.filled(rng.below(30), u8(0))
-  var arguments: List<Text> = ["note.txt", "--decades=20", "--floor={floor}", "--seed={seed}"]
-  if spares is some(count) { arguments.push("--spares={count}") }
+  arguments = with_spares(["note.txt", "--decades=20", "--floor={floor}", "--seed={seed}"], spares)
   rows = run_demo(arguments, message)[3..]
 
-  written = if spares is some(count) {
-    sturdy.encode(message, count)
-  } else {
-    rankcode.encode(message)
-  }
-
-  buried = Capsule.new(written, Leak { seed, floor })
+  buried = Capsule.new(cells_for(message, spares), Leak { seed, floor })
   for decade in 0..=20 {
     readings = buried.read_after(10.0 * F64(decade))
     flat = readings.chunks(12).filter(cells => cells.min() == cells.max()).size
@@ -160,6 +162,34 @@ test "a letter that a floor keeps for 1,000 years comes with a warning" {
   expect run.code == 0 and run.printed.size == 104
   expect run.printed[103] == "1000    40001         34       0  recovered"
   expect run.logged == [floor_warning(40_001, 10)]
+}
+
+// Ages the letter until it has settled, to see which of its cells never reach the floor.
+fn expect_true_warning(floor: Floor, spares: Spares?) {
+  run = try_demo(with_spares(["--decades=0", "--floor={floor}"], spares))
+  expect run.code == 0 and run.printed == run_demo(with_spares(["--decades=0"], spares))
+
+  settled = Capsule.new(cells_for(letter, spares), Leak { floor }).read_after(1000.0)
+  for cells in settled.chunks(12) {
+    stuck = cells.count(charge => charge != floor)
+    expect run.logged == if stuck == 0 { [] } else { [floor_warning(floor, stuck)] }
+  }
+}
+
+test "any floor gets a warning just if some cells never settle at it" (
+  floor: Floor,
+  spares: Spares?,
+) {
+  expect_true_warning(floor, spares)
+}
+
+test "the warning is right at each level, and on both sides of it" {
+  for level in group.write(0) {
+    for floor in [level - 1, level, level + 1] {
+      expect_true_warning(floor, none)
+      expect_true_warning(floor, 8)
+    }
+  }
 }
 
 test "a floor that's out of range or isn't whole is refused" {

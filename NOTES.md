@@ -1,7 +1,7 @@
 # Notes
 
 ## Open questions about the spec
-- Should a cell that's written below the floor rise to it? The ticket's formula would raise it: a charge of 0 with a floor of 1000 would read 500 after one half-life. Rule 5 says that no cell gains charge, and the ticket doesn't lift that, so such a cell keeps the charge that was written. In either format, this only matters with a floor above 5154, the emptiest level.
+None.
 
 ## Rules that must always hold
 The basic format is that of `rankcode.encode`, and the sturdy format is that of `sturdy.encode`.
@@ -31,10 +31,11 @@ A capsule of G groups has S stripes, where S is G / 255 rounded up, and group i 
 The floor is a whole number from 0 to 65,535, which is the same for all of a capsule's cells, and is 0 unless I give one. No decoder is told it.
 
 14. A cell that's written at or above the floor reads as the floor, plus what a charge of the gap between them would read in that cell with no floor. So it never sinks below the floor, and a floor of 0 changes no reading.
-15. A cell that's written below the floor reads as it was written, at every age.
+15. A cell that's written below the floor reads as it was written, at every age. It never rises to the floor.
 
 ### In the demo
 16. A group is counted as lost just if it's unreadable, reads as another value, or has 12 cells that all read the same. So a flat group never counts as good, whatever the message, format or floor.
+17. I'm warned just when some cells are written below the floor, which is when it's above 5154. The warning is one line on standard error, says how many of each group's cells never change, and doesn't affect the rows or the exit code.
 
 ## Other rules
 - A tie uses up its group's one swap, whether or not it's read the right way round. So nothing is promised for a group that has both a tie and a swap.

@@ -100,6 +100,8 @@ Ties favour zeros in the basic format, since equal cells rank in the order that 
      100     3067          3       0  recovered
      110     3034         24       9  refused: group 6 has more damage than one swap
 
+With a floor above 5154, the emptiest level, some cells are written below the floor and never change, so **the lifetimes shown may be too long.** The demo then prints one line of warning on standard error, which says how many of each group's 12 cells that is. The warning doesn't affect the rows or the exit code.
+
 ## How it works
 - **The code.** Each 3 bytes become an order of 12 cells. Only orders whose weighted sum of inversions is a multiple of 24 are written. One adjacent swap changes that sum by an amount that says how to undo it, so nothing is searched. If no swap of neighbours would do that, the group is unreadable. group.stet has the details.
 - **Ties.** Of two equal readings, the earlier cell counts as the fuller. So a tie between two neighbours costs at most the group's one swap.
@@ -112,7 +114,7 @@ Ties favour zeros in the basic format, since equal cells rank in the order that 
 - **Repair.** Each stripe is three words of a Reed-Solomon code, one for each of a group's bytes (stripes.stet). The number of spares is in the last group, and is found even if that's lost, by trying each number on it.
 - **The sturdy format's checksum** is the message's SHA-256 (envelope.stet). The message is also scrambled by it, so that one which spells out another capsule can't be cut down to that capsule. This hides nothing, and doesn't stop forgery.
 - **The leak.** The gap between each charge and the floor decays exponentially, at a rate drawn from a log-normal distribution. A reading is what's left of the gap, to the nearest whole number, plus the floor. By default the half-life is 10 years, the rates differ by 1%, and the floor is 0.
-- **The floor** is the charge that stays trapped in a cell, as in `Leak { floor: 3000 }`. It's a whole number from 0 to 65,535, is the same for all of a capsule's cells, and has no effect on their rates. Neither decoder is told it. No cell gains charge, so **one that's written below the floor keeps its charge**, and doesn't rise to it. Both formats write charges from 5154 to 60000, so with a floor of 60000 or more they never age.
+- **The floor** is the charge that stays trapped in a cell, as in `Leak { floor: 3000 }`. It's a whole number from 0 to 65,535, is the same for all of a capsule's cells, and has no effect on their rates. Neither decoder is told it. No cell gains charge, so **one that's written below the floor keeps its charge**, and doesn't rise to it. Both formats write charges from 5154 to 60000, so a floor above 5154 keeps some cells from ever changing, and can make a lifetime too long. **From a floor of 38401, ageing never loses a message in either format,** since at most two cells of a group leak, and their swap or tie is corrected. From 60000, no cell changes.
 
 ## Speed
 bench/lifetime.stet encodes and seals a megabyte, and then reads and decodes it at every tenth year from 0 to 100. On an x86-64 server with AVX-512, that takes about 10 ms on four cores or 30 ms on one, and 28 MB.

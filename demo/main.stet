@@ -44,6 +44,7 @@ fn main() -> u8 {
     floor: options.floor,
   }
 
+  warn_of_high_floor(leak.floor)
   capsule = Capsule.new(written, leak)
   Console.print(
     "{message.size.with_commas()} bytes in {(written.size / group.size).with_commas()} groups of {group.size} cells\n"
@@ -66,6 +67,16 @@ fn main() -> u8 {
   }
 
   0
+}
+
+fn warn_of_high_floor(floor: Floor) {
+  // In both formats, every group has the same charges in some order.
+  below = group.write(0).count(charge => charge < floor)
+  if below > 0 {
+    Log.line(
+      "warning: with --floor {floor}, {below} of the {group.size} cells in each group are written below the floor and never change, so the lifetimes shown may be too long"
+    )
+  }
 }
 
 fn outcome(message: [u8], readings: [u16]) -> Text {

@@ -158,6 +158,7 @@ Here a group is *lightly worn* if its cells still read in the order that was wri
 **In the simulation,** only the limits of a reading are proved, since the prover can't follow `exp` or the bits of a float. That cells leak as you asked, and that sealing and reading never panic, is only tested.
 - No reading exceeds the charge that was sealed in its cell. That's checked for every reading, on every call, and the proof shows that none gets around the check. The call would panic if the check failed.
 - A cell that's written at or above the floor never reads below it, and one that's written below the floor always reads as it was written.
+- So from a floor of 38401, a capsule in either format decodes as its exact message at every age, with any leak and any spares (high_floor.stet).
 
 **In the demo,** the counts of lost and corrected groups are exactly as [defined above](#the-demo), so a flat group never counts as good. That the rows show those counts is only tested.
 
@@ -168,5 +169,6 @@ Here a group is *lightly worn* if its cells still read in the order that was wri
 - That the basic format refuses heavier damage: two swaps in a group, many random swaps, and groups that are missing or moved in an ordinary letter. No checksum can promise that for all damage, and this one has blind spots, such as those above. The chance of one in 2^64 comes from the checksum's size, and is too small to test.
 - That a seed gives the same readings as it always has, by fixed numbers, and that the simulation has the half-life and spread that you ask for.
 - That a capsule reads exactly as a plain simulation does, with a floor or without. test/compare.sh checks that, and the code, on whole megabytes in optimized builds: with AVX-512, without it, and on one core.
+- That the demo warns just when some cells are written below the floor, and counts them rightly. That's tried at each level, on both sides of it, and with random floors.
 - The facts about floats behind the simulation, which test/floats.sh tries on every F32 in their range. `exp2` never rises as its exponent falls, which is why a reading never rises with age. Every rate that can be drawn fits a cell, given that `random` keeps its normal numbers within 5.8, which is tried on its farthest draws. The polynomial brackets the true fraction at every rate, though only for a sample of 80 ages with four ranges each.
 - That a megabyte takes no more than seconds, by test/megabyte.stet, test/sturdy_megabyte.stet and test/floor_megabyte.stet.

@@ -163,6 +163,19 @@ test "at no floor is a wrong message returned" (message: List<u8>, seed: Int) {
   if (sturdy.decode(spared) catch _ { none }) is some(decoded) { expect decoded.message == message }
 }
 
+test "38401 is the lowest floor at which the letter lasts for ever" {
+  leak = Leak { floor: each(38_400, 38_401) }
+  basic = Capsule.new(rankcode.encode(letter), leak).read_after(F64.max_value())
+  spared = Capsule.new(sturdy.encode(letter, 0), leak).read_after(F64.max_value())
+  if leak.floor == 38_401 {
+    expect rankcode.decode(basic).message == letter.bytes
+    expect sturdy.decode(spared).message == letter.bytes
+  } else {
+    expect rankcode.decode(basic) fails _
+    expect sturdy.decode(spared) fails :beyond_repair
+  }
+}
+
 // The plain simulation, which takes one cell at a time.
 fn plain_readings(cells: [u16], leak: Leak, years: Years) -> List<u16> {
   var rng = random.new(leak.seed), normals = List<F32>()

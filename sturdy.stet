@@ -110,7 +110,7 @@ pub fn decode(cells: [u16]) -> Decoded fails Damaged {
   fail :beyond_repair
 }
 
-fn bytes_for(message: [u8], spares: Spares) -> List<u8> {
+internal fn bytes_for(message: [u8], spares: Spares) -> List<u8> {
   claim never panics
   claim is_laid_out(result, message, spares)
 

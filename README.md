@@ -60,6 +60,8 @@ A capsule's groups are dealt out in turn to *stripes* of up to 255, so a run of 
 
 `sturdy.decode` needs only the readings. It returns the `message`, its `spares`, the `corrected_groups` (of cost 0, with a swap undone), the `repaired_groups` (of cost 1 or 2) and the `highest_cost` of any stripe. Or it fails with `partial_group` or `beyond_repair`. Neither format's decoder reads the other's capsules.
 
+**Erase every cell before you rewrite a capsule,** by setting them all to 0. Otherwise a rewrite that stops partway can give the old message, the new one or neither, since the readings can't say which you meant, and the other's groups pass for damage. Once every cell has been erased, you get the new message or `beyond_repair`.
+
 Here's what spares cost and buy with the default leak. The years are the last before the message is first refused, and are the median of nine seeds (bench/spares.stet).
 
 | Spares | Cells for a megabyte | Years | Cells for the demo's letter | Years |

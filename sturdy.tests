@@ -225,6 +225,34 @@ test "a run of lost groups is shared among the stripes" {
   expect decode(cells) == report(message, 32, 0, 5 * 32, 32)
 }
 
+const old_hint = "The key is under the pear tree."
+const new_hint = "The key is under the gate post."
+
+// Writes the new hint over some cells, and stops after this many of its 153 groups.
+fn partly_rewritten(cells: [u16], groups: Int) -> List<u16> {
+  encode(new_hint, 128)[..12 * groups] + cells[12 * groups..]
+}
+
+test "a rewrite that stops partway gives the old message, the new one or neither" {
+  cells = encode(old_hint, 128)
+  expect cells.size == 12 * 153
+  expect decode(partly_rewritten(cells, 64)) == report(old_hint, 128, 0, 64, 128)
+  expect decode(partly_rewritten(cells, 65)) fails :beyond_repair
+  expect decode(partly_rewritten(cells, 85)) fails :beyond_repair
+  expect decode(partly_rewritten(cells, 86)) == report(new_hint, 128, 0, 64, 128)
+}
+
+test "once every cell is erased, a rewrite gives the new message or none" {
+  erased = List.filled(12 * 153, u16(0))
+  groups = each(0..=153)
+  cells = partly_rewritten(erased, groups)
+  if groups <= 24 {
+    expect decode(cells) fails :beyond_repair
+  } else {
+    expect decode(cells) == report(new_hint, 128, 0, 153 - groups, 153 - groups)
+  }
+}
+
 test "noise is beyond repair" (groups: u8, levels: u8, seed: Int) {
   var rng = random.new(seed)
   cells = List.filled_by(24 * Int(groups), _ => u16(rng.between(0, levels)))

@@ -23,7 +23,7 @@ A capsule of G groups has S stripes, where S is G / 255 rounded up, and group i 
 
 9. If no stripe costs more than the spares, I get my exact message back from the readings alone, whatever it holds and whichever groups are damaged. The only exception is damage that forges another capsule.
 10. The counts that come with a message are true: its spares, the groups of cost 0 that needed a swap undone, the groups of cost 1 or 2, and the highest cost of any stripe.
-11. Past that limit, or if groups are dropped, repeated, moved or cut off, I get the exact message or `beyond_repair`, whatever the message holds, apart from a chance of at most one in 2^64. No group is blamed.
+11. Past that limit, or if groups are dropped, repeated, moved or cut off, I get the exact message or `beyond_repair`, whatever the message holds, apart from a chance of at most one in 2^64. No group is blamed. A group that's dropped or cut off is only repaired if I fill its place, which costs 1 with 12 equal readings.
 12. A capsule that's wholly flat, has no cells or is in the basic format is `beyond_repair`. Cells that don't make whole groups are `partial_group`.
 13. A capsule has a group for each 3 bytes of message, rounded up, at most 20 groups of bookkeeping, and the chosen 0 to 128 spares for each stripe, in as few stripes as will hold that.
 

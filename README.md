@@ -1,5 +1,5 @@
 # rankcode
-Stores a message in the *order* of cells' charges, which lasts long after any fixed threshold has failed, and corrects one swap of neighbours in each group of 12 cells. A second, [sturdy format](#the-sturdy-format) also repairs groups that are lost. It comes with a simulated time capsule to try them on.
+Stores a message in the *order* of cells' charges, which lasts long after any fixed threshold has failed, and corrects one swap of neighbours in each group of 12 cells. A second, [sturdy format](#the-sturdy-format) also repairs groups that have worse damage. It comes with a simulated time capsule to try them on.
 
 Add it to your project with `stet add PATH/TO/THIS/FOLDER lab/rankcode`, and then:
 
@@ -60,6 +60,8 @@ A capsule's groups are dealt out in turn to *stripes* of up to 255, so a run of 
 
 `sturdy.decode` needs only the readings. It returns the `message`, its `spares`, the `corrected_groups` (of cost 0, with a swap undone), the `repaired_groups` (of cost 1 or 2) and the `highest_cost` of any stripe. Or it fails with `partial_group` or `beyond_repair`. Neither format's decoder reads the other's capsules.
 
+**A group that's dropped or cut off is only detected,** and the capsule is `beyond_repair` however many spares it has. To have the group repaired, fill its place with 12 equal readings, at a cost of 1.
+
 **Erase every cell before you rewrite a capsule,** by setting them all to 0. Otherwise a rewrite that stops partway can give the old message, the new one or neither, since the readings can't say which you meant, and the other's groups pass for damage. Once every cell has been erased, you get the new message or `beyond_repair`.
 
 Here's what spares cost and buy with the default leak. The years are the last before the message is first refused, and are the median of nine seeds (bench/spares.stet).
@@ -112,7 +114,9 @@ With a floor above 5154, the emptiest level, some cells are written below the fl
   - If three groups in a row hold the bytes 128, 66, 15, 135, 215, 149, 87, 108, 201, and go flat where they are, those bytes come back as zeros.
   - The format doesn't record a message's size, so note how many cells there are. If a message starts with eight bytes of 255 and then zeros, as the 64-bit numbers -1 and 0 do, losing or repeating a group of those zeros gives a wrong message and no error, and so can cutting it short.
   - Records of one size that each end in their own CRC-64 can trade places or replace each other unnoticed, and a cut after the first can be missed too.
-  - Even in a random message, a few pairs of groups that are a multiple of 32,767 apart can trade places unnoticed: a megabyte has about a dozen. If groups may go missing or move, use the sturdy format.
+  - Even in a random message, a few pairs of groups that are a multiple of 32,767 apart can trade places unnoticed: a megabyte has about a dozen.
+
+  The sturdy format has no such blind spots. But it only detects a missing group, unless you fill that group's place.
 - **Repair.** Each stripe is three words of a Reed-Solomon code, one for each of a group's bytes (stripes.stet). The number of spares is in the last group, and is found even if that's lost, by trying each number on it.
 - **The sturdy format's checksum** is the message's SHA-256 (envelope.stet). The message is also scrambled by it, so that one which spells out another capsule can't be cut down to that capsule. This hides nothing, and doesn't stop forgery.
 - **The leak.** The gap between each charge and the floor decays exponentially, at a rate drawn from a log-normal distribution. A reading is what's left of the gap, to the nearest whole number, plus the floor. By default the half-life is 10 years, the rates differ by 1%, and the floor is 0.
@@ -167,6 +171,7 @@ Here a group is *lightly worn* if its cells still read in the order that was wri
 ## What's only tested
 - That the stored formats stay as they are. The proofs would hold for other levels, weights or spare groups too, so tests/format.tests and tests/sturdy_format.tests have fixed numbers for the levels and for whole messages.
 - That the sturdy format repairs all damage that's within its spares. The tests try every pattern of lost and wrong bytes in a short word, every split between them in full words with a few numbers of spares, and random damage of all kinds against a plain count of its cost.
+- That a sturdy capsule with a missing group is refused until its place is filled, and that a partial rewrite of erased cells gives the new message or none. Each is tried at every group of one capsule.
 - That sturdy groups which are dropped, repeated, moved or cut off never give a wrong message. That rests on SHA-256, and is tried on the basic format's blind spot and on a message that spells out a capsule.
 - That the basic format refuses heavier damage: two swaps in a group, many random swaps, and groups that are missing or moved in an ordinary letter. No checksum can promise that for all damage, and this one has blind spots, such as those above. The chance of one in 2^64 comes from the checksum's size, and is too small to test.
 - That a seed gives the same readings as it always has, by fixed numbers, and that the simulation has the half-life and spread that you ask for.

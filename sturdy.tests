@@ -280,6 +280,15 @@ test "a group that's dropped or repeated, or a cut, never gives a wrong message"
   }
 }
 
+test "a missing group is only repaired once its place is filled with equal readings" {
+  message = "We hope that the bees are well."
+  cells = encode(message, 128)
+  index = each(0..cells.size / 12)
+  (before, after) = (cells[..12 * index], cells[12 * (index + 1)..])
+  expect decode(before + after) fails :beyond_repair
+  expect decode(before + List.filled(12, u16(0)) + after) == report(message, 128, 0, 1, 1)
+}
+
 test "any two groups that have traded places are repaired" {
   fresh = encode(numbers, 8)
   for second in 0..fresh.size / 12 {

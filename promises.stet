@@ -70,6 +70,7 @@ pub proof fn lost_checksum_is_refused(readings: [u16]) {
   if readings.size % 12 == 0 {
     spec groups = readings.size / 12
     prove every index in groups - 3..groups { reading_at(readings, index) == :intact(0) } by {
+      // Each of these groups is flat, which is the order of the value 0.
       group.flat_reads_as_zero(group.charges_at(readings, index))
     }
 

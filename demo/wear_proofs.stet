@@ -21,6 +21,7 @@ proof fn reading_gives_cost(written: [u16], readings: [u16], index: Int, origina
   claim sturdy.is_corrected(written, readings, index)
     == (not sturdy.is_flat(charges) and group.read(charges) == :corrected(original))
 
+  // The written group ranks as its value's cells do, so swaps can be counted from either.
   group.reading_is_exact(original, group.charges_at(written, index))
   group.reading_is_exact(original, charges)
   same_order_has_same_swaps(group.write(original), group.charges_at(written, index), charges)

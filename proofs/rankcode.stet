@@ -144,8 +144,8 @@ proof fn flat_is_readable(cells: [u16]) {
   require has_drained_flat(cells)
   claim are_readable(cells, 0, cells.size / 12)
 
-  // Ties go to the earlier cell, so a flat group has the order of the value 0.
   prove every index in 0..cells.size / 12 { reading_at(cells, index) == :intact(0) } by {
+    // Ties go to the earlier cell, so a flat group has the order of the value 0.
     group.flat_reads_as_zero(group.charges_at(cells, index))
   }
 }

@@ -46,3 +46,4 @@ The floor is a whole number from 0 to 65,535, which is the same for all of a cap
 - A basic capsule's padding is covered by the checksum, but a reader doesn't otherwise ask that it's zero.
 - A sturdy capsule with a stripe that costs more than the spares is always refused, even if only spare groups are damaged.
 - A basic message can be made up so that its cells are also a damaged sturdy capsule. Those count as damage that forges another capsule: `sturdy.decode` refuses whatever `rankcode.decode` accepts.
+- Readings that are within repair of another message's sturdy capsule give that message, as a partial rewrite can. That counts as forging another capsule, so rules 9 and 11 don't say which of the two I get.

@@ -1,5 +1,6 @@
 import crc
 import random
+import ./sturdy
 
 const letter = "To whoever opens this: we hope that the bees are well."
 
@@ -88,6 +89,18 @@ test "cells that have drained flat are refused" {
 
 test "cells that are flat at a different charge in each group are refused" {
   expect decode(List.filled_by(36, cell => u16(cell / 12))) fails :bad_checksum
+}
+
+test "a flat group is taken for three zeros, which is only right if it held them" {
+  message = concat(["abc", [0, 0, 0], "def"])
+  var lucky = encode(message)
+  lucky.chunk(1, 12).fill(65_535)
+  expect decode(lucky) == Decoded { message, corrected_groups: 0 }
+  expect sturdy.decode(lucky) fails :beyond_repair
+
+  var unlucky = encode(message)
+  unlucky.chunk(0, 12).fill(65_535)
+  expect decode(unlucky) fails :bad_checksum
 }
 
 test "a trailer has faded if three cells read the same in one of its groups" {

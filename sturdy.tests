@@ -2,6 +2,8 @@ import random
 
 const letter = "To whoever opens this: we planted the pear tree by the gate, so the fruit is yours. We hope that the bees are well, that the river is clean, and that you still write letters."
 
+const wish = "We hope that the bees are well."
+
 // The cells of a group, from the fullest to the emptiest.
 fn in_rank(cells: [u16], index: Int) -> List<Int> {
   List.filled_by(12, cell => index * 12 + cell).sorted_by(cell => -Int(cells[cell]))
@@ -115,6 +117,30 @@ test "a flat group costs 1 even if it held 0, which is how it would read" {
   expect decode(cells) == report(message, 2, 0, 1, 1)
 }
 
+test "a group that's flat at the highest charge costs 1" {
+  var cells = encode(wish, 8)
+  expect cells.size == 12 * 33
+  cells.chunk(10, 12).fill(65_535)
+  expect decode(cells) == report(wish, 8, 0, 1, 1)
+}
+
+test "a group isn't flat if its first or its last cell differs by 1, so it costs 2" {
+  (cell, charge) = each((0, u16(301)), (11, u16(299)))
+  var cells = encode(wish, 8)
+  cells.chunk(10, 12).fill(300)
+  cells[12 * 10 + cell] = charge
+  expect decode(cells) == report(wish, 8, 0, 1, 2)
+}
+
+test "wrong spares can lose a message whose own groups are untouched" {
+  var cells = encode(wish, 8)
+  for index in 0..4 { cells.chunk(index, 12).copy_from(group.write(1)) }
+  expect decode(cells) == report(wish, 8, 0, 4, 8)
+
+  cells.chunk(4, 12).copy_from(group.write(1))
+  expect decode(cells) fails :beyond_repair
+}
+
 test "a group that's corrected to another value counts as repaired, and not as corrected" {
   var cells = encode(letter, 2)
   overwrite(edit cells, 20, 1)
@@ -225,6 +251,20 @@ test "a run of lost groups is shared among the stripes" {
   expect decode(cells) == report(message, 32, 0, 5 * 32, 32)
 }
 
+test "two stripes can lose 16 groups between them, but not 9 from one" {
+  message = List.filled(700, u8(255))
+  fresh = encode(message, 8)
+  expect fresh.size == 12 * 264
+
+  var even = copy fresh
+  even[..12 * 16].fill(0)
+  expect decode(even) == report(message, 8, 0, 16, 8)
+
+  var lopsided = copy fresh
+  for index in 0..=16 by 2 { lopsided.chunk(index, 12).fill(0) }
+  expect decode(lopsided) fails :beyond_repair
+}
+
 const old_hint = "The key is under the pear tree."
 const new_hint = "The key is under the gate post."
 
@@ -281,12 +321,11 @@ test "a group that's dropped or repeated, or a cut, never gives a wrong message"
 }
 
 test "a missing group is only repaired once its place is filled with equal readings" {
-  message = "We hope that the bees are well."
-  cells = encode(message, 128)
+  cells = encode(wish, 128)
   index = each(0..cells.size / 12)
   (before, after) = (cells[..12 * index], cells[12 * (index + 1)..])
   expect decode(before + after) fails :beyond_repair
-  expect decode(before + List.filled(12, u16(0)) + after) == report(message, 128, 0, 1, 1)
+  expect decode(before + List.filled(12, u16(0)) + after) == report(wish, 128, 0, 1, 1)
 }
 
 test "any two groups that have traded places are repaired" {

@@ -115,6 +115,34 @@ test "no spares is still the sturdy format" {
   ]
 }
 
+test "an empty file is buried in either format" {
+  expect run_demo(["note.txt", "--decades", "0"], "") == [
+    "0 bytes in 3 groups of 12 cells",
+    "",
+    "year  fullest  corrected    lost  message",
+    "   0    60000          0       0  recovered",
+  ]
+  expect run_demo(["note.txt", "--decades", "0", "--spares", "128"], "") == [
+    "0 bytes in 142 groups of 12 cells",
+    "",
+    "year  fullest  corrected    lost  repaired  highest cost  message",
+    "   0    60000          0       0         0             0  recovered",
+  ]
+}
+
+test "the half-life, the spread, the floor and the spares work together" {
+  options = "--half-life 20 --spread 0 --floor 1000 --spares 0 --decades 4"
+  run = try_demo(options.words().map(word => "{word}"))
+  expect run.code == 0 and run.logged.is_empty()
+  expect run.printed[3..] == [
+    "   0    60000          0       0         0             0  recovered",
+    "  10    42719          0       0         0             0  recovered",
+    "  20    30500          0       0         0             0  recovered",
+    "  30    21860          0       0         0             0  recovered",
+    "  40    15750          0       0         0             0  recovered",
+  ]
+}
+
 test "a floor of 0 changes nothing" {
   expect run_demo(["--floor", "0"]) == run_demo([])
   expect run_demo(["--floor", "0", "--spares", "8"]) == run_demo(["--spares", "8"])
@@ -196,6 +224,13 @@ test "a floor that's out of range or isn't whole is refused" {
   run = try_demo(["--floor", each("65536", "-1", "2.5")])
   expect run.code == 2 and run.printed.is_empty()
   expect run.logged.size == 1 and run.logged[0].contains("--floor")
+}
+
+test "spares, a half-life or a spread that's out of range is refused" {
+  (option, value) = each(("--spares", "129"), ("--half-life", "0"), ("--spread", "1.5"))
+  run = try_demo([option, value])
+  expect run.code == 2 and run.printed.is_empty()
+  expect run.logged.size == 1 and run.logged[0].contains(option)
 }
 
 test "once the letter has settled at the floor, both formats refuse it" {

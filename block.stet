@@ -1,4 +1,4 @@
-// The code of group.stet, for 32 groups at once.
+// The code of group.stet, for 32 groups at once. The basic format uses it for speed.
 //
 // A *row* is a vector with a lane for each group. The cells are first shuffled so that row c has
 // cell c of every group, and then each step of the code is one operation on whole rows.
@@ -6,8 +6,8 @@
 part proofs/block
 
 import masks
-import ./frame { bytes_per_group }
 import ./group { levels, modulus, weights }
+import ./packing { bytes_per_group, number_at }
 
 pub const groups = 32
 pub const cells = groups * group.size
@@ -28,7 +28,7 @@ pub inline fn write(message: [u8], edit out: [u16]) {
   require message.size == bytes, out.size == cells
   claim never panics
   claim every k in 0..groups {
-    group.charges_at(out, k) == group.write(frame.number_at(message, k))
+    group.charges_at(out, k) == group.write(number_at(message, k))
   }
 
   digits = codewords(message)
@@ -44,13 +44,9 @@ pub inline fn write(message: [u8], edit out: [u16]) {
 
   put_rows(charges, edit out)
   prove every k in 0..groups {
-    group.charges_at(out, k) == group.write(frame.number_at(message, k))
+    group.charges_at(out, k) == group.write(number_at(message, k))
   } by {
-    group.ranks_give_the_charges(
-      lane(digits, k),
-      frame.number_at(message, k),
-      group.charges_at(out, k),
-    )
+    group.ranks_give_the_charges(lane(digits, k), number_at(message, k), group.charges_at(out, k))
   }
 }
 
@@ -60,7 +56,7 @@ pub inline fn read(charges: [u16], edit out: [u8]) -> u32 {
   require charges.size == cells, out.size == bytes
   claim never panics
   claim every k in 0..groups {
-    group.is_screened(group.charges_at(charges, k), frame.number_at(out, k), is_worn(result, k))
+    group.is_screened(group.charges_at(charges, k), number_at(out, k), is_worn(result, k))
   }
 
   rows = rows_of(charges)
@@ -75,7 +71,7 @@ pub inline fn read(charges: [u16], edit out: [u8]) -> u32 {
   }
 
   for k in 0..groups {
-    invariant every done in 0..k { frame.number_at(out, done) == values[done] % (1 << 24) }
+    invariant every done in 0..k { number_at(out, done) == values[done] % (1 << 24) }
 
     out[3 * k] = u8(values[k] & 255)
     out[3 * k + 1] = u8((values[k] >> 8) & 255)
@@ -85,7 +81,7 @@ pub inline fn read(charges: [u16], edit out: [u8]) -> u32 {
   prove every k in 0..groups {
     group.is_screened(
       group.charges_at(charges, k),
-      frame.number_at(out, k),
+      number_at(out, k),
       sums[k] % modulus != 0 or values[k] >= 1 << 24,
     )
   } by {
@@ -99,9 +95,7 @@ pub inline fn read(charges: [u16], edit out: [u8]) -> u32 {
 inline fn codewords(message: [u8]) -> Digits {
   require message.size == bytes
   claim fit_their_cells(result)
-  claim every k in 0..groups {
-    group.is_codeword(lane(result, k), frame.number_at(message, k))
-  }
+  claim every k in 0..groups { group.is_codeword(lane(result, k), number_at(message, k)) }
 
   var digits: Digits = [[0; groups]; group.size]
   for k in 0..groups {
@@ -111,7 +105,7 @@ inline fn codewords(message: [u8]) -> Digits {
     }
 
     invariant every done in 0..k {
-      group.number_of(lane(digits, done)) == frame.number_at(message, done)
+      group.number_of(lane(digits, done)) == number_at(message, done)
     }
 
     value = u32(message[3 * k]) | (u32(message[3 * k + 1]) << 8) | (u32(message[3 * k + 2]) << 16)

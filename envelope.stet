@@ -17,7 +17,7 @@
 must not panic
 
 import sha256
-import ./frame { bytes_per_group }
+import ./packing { bytes_per_group }
 import ./reed_solomon { Spares }
 
 const checksum_size = 32

@@ -1,4 +1,4 @@
-// Wraps a message so that it fills whole groups, and so that damage shows.
+// Wraps a message for the basic format, so that it fills whole groups, and so that damage shows.
 //
 //   the message
 //   0 to 2 bytes   zeros, up to a multiple of 3 bytes
@@ -10,8 +10,7 @@
 // which is why `decode` also looks at the cells behind a checksum of 0.
 
 import crc
-
-pub const bytes_per_group = 3
+import ./packing { bytes_per_group }
 
 const checksum_size = 8
 const trailer_size = 1 + checksum_size
@@ -87,10 +86,4 @@ pub spec fn is_sound(frame: [u8]) -> Bool {
 // Whether a frame is sound, and this is its message.
 pub spec fn holds(frame: [u8], message: [u8]) -> Bool {
   is_sound(frame) and message == frame[..frame.size - 9 - frame[frame.size - 9]]
-}
-
-// The number that a group's three bytes make, lowest first. It's 0 if there's no such group.
-pub spec fn number_at(frame: [u8], index: Int) -> Int {
-  if index < 0 or index >= frame.size / 3 { return 0 }
-  frame[3 * index] + 256 * frame[3 * index + 1] + 65_536 * frame[3 * index + 2]
 }

@@ -1,4 +1,4 @@
-// The code for one group of cells. It stores 24 bits in the order of 12 charges.
+// The code for one group of cells, in both formats. It stores 24 bits in the order of 12 charges.
 //
 // An *inversion* is a pair of cells of which the later is strictly the fuller. Counting, for each
 // cell i, the inversions that end at it gives a digit from 0 to i, and each choice of those digits

@@ -4,6 +4,7 @@
 import ./capsule { Capsule, Years }
 import ./frame
 import ./group { Charges, charges_at }
+import ./packing { number_at, stores }
 import ./rankcode
 import ./sturdy { Spares }
 
@@ -30,7 +31,7 @@ pub proof fn sturdy_message_lasts(message: [u8], spares: Spares, buried: Capsule
 }
 
 proof fn wear_is_light(written: [u16], bytes: [u8], readings: [u16]) {
-  require rankcode.stores(written, bytes), readings.size == written.size
+  require stores(written, bytes), readings.size == written.size
   require every cell in 0..written.size {
     min(written[cell], 38_401) <= readings[cell] <= written[cell]
   }
@@ -38,7 +39,7 @@ proof fn wear_is_light(written: [u16], bytes: [u8], readings: [u16]) {
   claim every index in 0..readings.size / 12 {
     group.has_one_swap_at_most(charges_at(written, index), charges_at(readings, index))
   } by {
-    only_the_fullest_two_move(frame.number_at(bytes, index), charges_at(readings, index))
+    only_the_fullest_two_move(number_at(bytes, index), charges_at(readings, index))
   }
 }
 

@@ -18,18 +18,18 @@ pub proof fn message_survives(message: [u8], readings: [u16]) {
   spec bytes = frame.frame_of(message)
   prove every index in 0..readings.size / 12 {
     reading_at(readings, index) is not :unreadable
-      and value_in(readings, index) == frame.number_at(bytes, index)
+      and value_in(readings, index) == number_at(bytes, index)
       and (reading_at(readings, index) is :corrected(_))
         == is_swapped(encode(message), readings, index)
   } by {
-    group.one_swap_is_corrected(frame.number_at(bytes, index), group_at(readings, index))
-    group.reading_is_exact(frame.number_at(bytes, index), group_at(readings, index))
+    group.one_swap_is_corrected(number_at(bytes, index), group_at(readings, index))
+    group.reading_is_exact(number_at(bytes, index), group_at(readings, index))
   }
 
   swaps_are_counted(encode(message), readings, readings.size / 12)
   bytes_are_spelled(readings, bytes)
   prove every index in 0..readings.size / 12 { not group.is_faded(group_at(readings, index)) } by {
-    group.one_swap_is_not_faded(frame.number_at(bytes, index), group_at(readings, index))
+    group.one_swap_is_not_faded(number_at(bytes, index), group_at(readings, index))
   }
 }
 
@@ -40,15 +40,15 @@ pub proof fn decoding_undoes_encoding(message: [u8]) {
 
   spec (cells, bytes) = (encode(message), frame.frame_of(message))
   prove every index in 0..cells.size / 12 {
-    reading_at(cells, index) == :intact(frame.number_at(bytes, index))
+    reading_at(cells, index) == :intact(number_at(bytes, index))
   } by {
-    group.draining_keeps_the_value(frame.number_at(bytes, index), group_at(cells, index))
+    group.draining_keeps_the_value(number_at(bytes, index), group_at(cells, index))
   }
 
   bytes_are_spelled(cells, bytes)
   prove every index in 0..cells.size / 12 { not group.is_faded(group_at(cells, index)) } by {
     prove group.is_in_order_but(group_at(cells, index), group_at(cells, index), 0, 1)
-    group.one_swap_is_not_faded(frame.number_at(bytes, index), group_at(cells, index))
+    group.one_swap_is_not_faded(number_at(bytes, index), group_at(cells, index))
   }
 }
 
@@ -120,17 +120,6 @@ pub spec fn is_swapped(written: [u16], readings: [u16], index: Int) -> Bool {
 
 pub spec fn swapped_groups(written: [u16], readings: [u16]) -> Int {
   range_list(0, readings.size / 12).count(index => is_swapped(written, readings, index))
-}
-
-// Whether these are the cells that are written for a frame's bytes.
-internal spec fn stores(cells: [u16], bytes: [u8]) -> Bool {
-  cells.size == bytes.size / 3 * 12 and stores_first(cells, bytes, bytes.size / 3)
-}
-
-internal spec fn stores_first(cells: [u16], bytes: [u8], groups: Int) -> Bool {
-  every index in 0..groups {
-    group.charges_at(cells, index) == group.write(frame.number_at(bytes, index))
-  }
 }
 
 spec fn reading_at(cells: [u16], index: Int) -> group.Reading {

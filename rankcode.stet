@@ -3,10 +3,11 @@
 //     cells = rankcode.encode("Open in 2077.")
 //     decoded = rankcode.decode(cells.map(charge => charge / 100))
 //
-// The message is given a checksum (frame.stet), and each 3 bytes of that become a group of 12 cells
-// (group.stet), which survives one swap of neighbours in rank. Groups are handled 32 at a time
-// (block.stet), on every core, with the same results as the plain loops in plain.stet. What's
-// proved of the two calls together is in promises.stet.
+// This is the basic format, and sturdy.stet is the other. The message is given a checksum
+// (frame.stet), and each 3 bytes of that become a group of 12 cells (packing.stet), which survives
+// one swap of neighbours in rank (group.stet). Groups are handled 32 at a time (block.stet), on
+// every core, with the same results as the plain loops in plain.stet. What's proved of the two
+// calls together is in promises.stet.
 
 pub module
 
@@ -14,8 +15,9 @@ part plain, promises, proofs/rankcode
 
 import parallel
 import ./block
-import ./frame { bytes_per_group }
+import ./frame
 import ./group
+import ./packing { bytes_per_group, number_at, set_value_at, stores, stores_first, value_at }
 
 // A core takes this many blocks at a time, which is a few microseconds' work.
 const blocks_per_job = 64
@@ -69,7 +71,7 @@ pub fn encode(message: [u8]) -> List<u16> {
 
   spec bytes = frame.frame_of(message)
   prove every index in 0..ending_at / group.size {
-    group.charges_at(cells, index) == group.write(frame.number_at(bytes, index))
+    group.charges_at(cells, index) == group.write(number_at(bytes, index))
   } by {
     group_is_stored(cells, message, index)
   }
@@ -238,7 +240,7 @@ fn read_groups(cells: [u16], first: Size, edit bytes: [u8]) -> Outcome {
         :unreadable => return :lost(first + index)
       }
 
-      bytes.chunk(index, bytes_per_group).copy_from(u32(value).le_bytes()[..bytes_per_group])
+      set_value_at(edit bytes, index, value)
       corrected += 1
     }
   }
@@ -281,21 +283,11 @@ simd fn read_blocks(cells: [u16], edit bytes: [u8], edit worn: [u32; blocks_per_
   }
 }
 
-// Returns the cells of one group, counting from 0.
+// Returns the cells of one group, counting from 0, of a capsule in either format.
 pub inline fn group_at(cells: [u16], index: Size) -> group.Charges {
   require index < cells.size / group.size
   claim every cell in 0..group.size { result[cell] == cells[index * group.size + cell] }
   claim result == group.charges_at(cells, index)
 
-  var charges = [u16(0); group.size]
-  charges.copy_from(cells[index * group.size..(index + 1) * group.size])
-  charges
-}
-
-internal inline fn value_at(bytes: [u8], index: Size) -> group.Value {
-  require index < bytes.size / bytes_per_group
-  claim result == frame.number_at(bytes, index)
-
-  at = index * bytes_per_group
-  Int(bytes[at]) + Int(bytes[at + 1]) * 256 + Int(bytes[at + 2]) * 65_536
+  packing.group_at(cells, index)
 }

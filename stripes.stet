@@ -8,7 +8,7 @@
 must not panic
 
 import parallel
-import ./frame { bytes_per_group }
+import ./packing { bytes_per_group }
 import ./reed_solomon { Generator, Position, Spares, max_size }
 
 // How many stripes a capsule has.

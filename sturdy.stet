@@ -4,7 +4,7 @@
 //     decoded = sturdy.decode(cells.map(charge => charge / 100))
 //
 // The message is given a checksum (envelope.stet) and spare groups (stripes.stet), and each 3 bytes
-// of that become a group of 12 cells (group.stet), as they do in the basic format.
+// of that become a group of 12 cells (packing.stet), as they do in the basic format.
 //
 // A group that's unreadable or flat *costs* 1, and one that reads as another value costs 2. The
 // message survives while no stripe costs more than the number of spares. What's proved of the two
@@ -17,9 +17,11 @@ must not panic
 part sturdy_promises, proofs/sturdy
 
 import ./envelope
-import ./frame { bytes_per_group }
 import ./group { Reading }
-import ./rankcode { group_at, value_at }
+import ./packing {
+  bytes_per_group, group_at, number_at, set_value_at, stores, stores_first, value_at,
+}
+import ./rankcode
 import ./reed_solomon
 import ./stripes
 
@@ -52,7 +54,7 @@ Damaged is Shown {
 pub fn encode(message: [u8], spares: Spares) -> List<u16> {
   claim never panics
   claim terminates
-  claim bytes_for(message, spares) returns _ and rankcode.stores(result, bytes_for(message, spares))
+  claim bytes_for(message, spares) returns _ and stores(result, bytes_for(message, spares))
   claim result.size % 12 == 0 and is_least_size(result.size / 12, message.size, spares)
 
   proof stripes_are_counted(message.size.ceil_div(3) + 14, spares)
@@ -60,7 +62,7 @@ pub fn encode(message: [u8], spares: Spares) -> List<u16> {
   var cells = List<u16>()
   cells.reserve(bytes.size / bytes_per_group * group.size)
   for index in 0..bytes.size / bytes_per_group {
-    invariant cells.size == index * group.size and rankcode.stores_first(cells, bytes, index)
+    invariant cells.size == index * group.size and stores_first(cells, bytes, index)
 
     cells.extend(group.write(value_at(bytes, index)))
   }
@@ -151,9 +153,7 @@ fn bytes_in(readings: [Reading]) -> List<u8> {
       bytes[at] == if at < 3 * index { byte_of(readings, at) } else { 0 }
     }
 
-    if reading is :intact(value) | :corrected(value) {
-      bytes.chunk(index, bytes_per_group).copy_from(u32(value).le_bytes()[..bytes_per_group])
-    }
+    if reading is :intact(value) | :corrected(value) { set_value_at(edit bytes, index, value) }
   }
 
   bytes

@@ -5,7 +5,7 @@ part of rankcode
 // Writing: a job's cells are a slice of the whole, so they're followed one at a time.
 
 spec fn charge_for(bytes: [u8], at: Int) -> u16 {
-  group.write(frame.number_at(bytes, at / 12))[at.floor_mod(12)]
+  group.write(number_at(bytes, at / 12))[at.floor_mod(12)]
 }
 
 proof fn job_is_stored(bytes: [u8], start: Int, job: [u16]) {
@@ -17,16 +17,15 @@ proof fn job_is_stored(bytes: [u8], start: Int, job: [u16]) {
 proof fn group_is_stored(cells: [u16], bytes: [u8], index: Int) {
   require 0 <= index < cells.size / 12
   require every at in 12 * index..12 * index + 12 { cells[at] == charge_for(bytes, at) }
-  claim group.charges_at(cells, index) == group.write(frame.number_at(bytes, index))
+  claim group.charges_at(cells, index) == group.write(number_at(bytes, index))
 }
 
 // Reading: `bytes` and `worn` are a job's, and count from its first group.
 
 // Whether the job's first few groups are readable, and their bytes are in place.
 spec fn are_read(cells: [u16], first: Int, bytes: [u8], groups: Int) -> Bool {
-  are_readable(cells, first, first + groups) and every index in 0..groups {
-    frame.number_at(bytes, index) == value_in(cells, first + index)
-  }
+  are_readable(cells, first, first + groups)
+    and every index in 0..groups { number_at(bytes, index) == value_in(cells, first + index) }
 }
 
 spec fn is_marked(worn: [u32; blocks_per_job], index: Int) -> Bool {
@@ -45,7 +44,7 @@ spec fn are_screened(
   every index in start..end {
     group.is_screened(
       group.charges_at(cells, first + index),
-      frame.number_at(bytes, index),
+      number_at(bytes, index),
       is_marked(worn, index),
     )
   }
@@ -70,7 +69,7 @@ proof fn block_is_screened(
   require every k in 0..32 {
     group.is_screened(
       group.charges_at(block_cells, k),
-      frame.number_at(block_bytes, k),
+      number_at(block_bytes, k),
       block.is_worn(worn[at], k),
     )
   }
@@ -124,7 +123,7 @@ proof fn outcome_adds_on(
   }
 
   prove every index in done..done + part.size / 3 {
-    frame.number_at(bytes, index) == frame.number_at(part, index - done)
+    number_at(bytes, index) == number_at(part, index - done)
   }
 }
 

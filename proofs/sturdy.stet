@@ -30,11 +30,7 @@ spec fn readings_in(cells: [u16]) -> [Reading] {
 
 spec fn cost_at(written: [u8], readings: [Reading], index: Int) -> Int {
   match readings.get(index) else :unreadable {
-    :intact(value) | :corrected(value) => if value == frame.number_at(written, index) {
-      0
-    } else {
-      2
-    }
+    :intact(value) | :corrected(value) => if value == number_at(written, index) { 0 } else { 2 }
     :unreadable => 1
   }
 }
@@ -73,15 +69,15 @@ spec fn is_confirmed(decoded: Decoded, written: [u8], readings: [Reading]) -> Bo
 
 // Comparing a group's value with the one that was written is the same as comparing their orders.
 proof fn costs_agree(fresh: [u16], written: [u8], cells: [u16], index: Int) {
-  require rankcode.stores(fresh, written), fresh.size == cells.size, 0 <= index < cells.size / 12
+  require stores(fresh, written), fresh.size == cells.size, 0 <= index < cells.size / 12
   claim cost_at(written, readings_in(cells), index) == group_cost(fresh, cells, index)
   claim is_corrected_at(written, readings_in(cells), index) == is_corrected(fresh, cells, index)
 
-  group.reading_is_exact(frame.number_at(written, index), group.charges_at(cells, index))
+  group.reading_is_exact(number_at(written, index), group.charges_at(cells, index))
 }
 
 proof fn counts_agree(decoded: Decoded, fresh: [u16], written: [u8], cells: [u16]) {
-  require rankcode.stores(fresh, written), cells.size % 12 == 0
+  require stores(fresh, written), cells.size % 12 == 0
   require is_confirmed(decoded, written, readings_in(cells))
   claim is_true_report(decoded, fresh, cells)
 
@@ -181,7 +177,7 @@ proof fn layout_is_found(written: [u8], message: [u8], spares: Spares) {
 }
 
 proof fn swaps_are_undone(fresh: [u16], written: [u8], cells: [u16]) {
-  require rankcode.stores(fresh, written), fresh.size == cells.size, written.size % 3 == 0
+  require stores(fresh, written), fresh.size == cells.size, written.size % 3 == 0
   require every index in 0..cells.size / 12 {
     group.has_one_swap_at_most(group.charges_at(fresh, index), group.charges_at(cells, index))
   }
@@ -190,8 +186,8 @@ proof fn swaps_are_undone(fresh: [u16], written: [u8], cells: [u16]) {
   claim spelled(readings_in(cells)) == written
 
   prove every index in 0..cells.size / 12 { cost_at(written, readings_in(cells), index) == 0 } by {
-    group.one_swap_is_corrected(frame.number_at(written, index), group.charges_at(cells, index))
-    group.one_swap_is_not_faded(frame.number_at(written, index), group.charges_at(cells, index))
+    group.one_swap_is_corrected(number_at(written, index), group.charges_at(cells, index))
+    group.one_swap_is_not_faded(number_at(written, index), group.charges_at(cells, index))
   }
 }
 

@@ -67,6 +67,13 @@ pub inline fn read(charges: Charges) -> Reading {
   :corrected(Value.of(number_in(mended)) else return :unreadable)
 }
 
+// Whether the cells all read the same. `read` takes such a group for an intact 0, whatever it held.
+pub fn reads_flat(charges: Charges) -> Bool {
+  claim result == is_flat(charges)
+
+  charges.all(charge => charge == charges[0])
+}
+
 // Whether three of the cells read the same.
 internal fn has_three_alike(charges: Charges) -> Bool {
   claim result == is_faded(charges)
@@ -246,6 +253,11 @@ pub spec fn charges_at(cells: [u16], index: Int) -> Charges {
 // Whether a first look has found an intact group's value, or has rightly set the group aside.
 internal spec fn is_screened(charges: Charges, number: Int, is_set_aside: Bool) -> Bool {
   if read(charges) is :intact(value) { not is_set_aside and number == value } else { is_set_aside }
+}
+
+// A group is *flat* if its cells all read the same.
+pub spec fn is_flat(charges: [u16]) -> Bool {
+  every cell in 0..charges.size { charges[cell] == charges[0] }
 }
 
 // Whether three cells read the same, which takes more than one swap or tie.

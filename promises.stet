@@ -109,9 +109,14 @@ pub spec fn is_explained(readings: [u16], index: Int) -> Bool {
   }
 }
 
-// Whether the cells of each group all read the same.
+// Whether every group is flat, including a last one that's cut short.
 pub spec fn has_drained_flat(readings: [u16]) -> Bool {
-  every at in 0..readings.size { readings[at] == readings[at / 12 * 12] }
+  // This lets a proof go cell by cell.
+  claim result == every at in 0..readings.size { readings[at] == readings[at / 12 * 12] }
+
+  every index in 0..readings.size.ceil_div(12) {
+    group.is_flat(readings[12 * index..min(12 * index + 12, readings.size)])
+  }
 }
 
 pub spec fn is_swapped(written: [u16], readings: [u16], index: Int) -> Bool {

@@ -140,7 +140,7 @@ fn read_groups(cells: [u16]) -> List<Reading> {
 
 // A flat group would read as an intact 0, and take two spares to repair in place of one.
 fn read_group(charges: group.Charges) -> Reading {
-  if charges.all(charge => charge == charges[0]) { :unreadable } else { group.read(charges) }
+  if group.reads_flat(charges) { :unreadable } else { group.read(charges) }
 }
 
 // An unreadable group gives zeros.

@@ -104,7 +104,7 @@ pub spec fn stripe_cost(written: [u16], readings: [u16], stripe: Int) -> Int {
 
 pub spec fn group_cost(written: [u16], readings: [u16], index: Int) -> Int {
   (before, after) = (group.charges_at(written, index), group.charges_at(readings, index))
-  if is_flat(after) or group.read(after) is :unreadable { return 1 }
+  if group.is_flat(after) or group.read(after) is :unreadable { return 1 }
   if group.has_no_swap(before, after) or group.has_one_swap(before, after) { 0 } else { 2 }
 }
 
@@ -112,6 +112,5 @@ pub spec fn is_corrected(written: [u16], readings: [u16], index: Int) -> Bool {
   group_cost(written, readings, index) == 0 and rankcode.is_swapped(written, readings, index)
 }
 
-pub spec fn is_flat(charges: group.Charges) -> Bool {
-  every cell in 0..12 { charges[cell] == charges[0] }
-}
+// Callers' proofs may know `group.is_flat` by this name.
+pub spec fn is_flat(charges: group.Charges) -> Bool { group.is_flat(charges) }

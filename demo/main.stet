@@ -123,7 +123,7 @@ fn measure_wear(written: [u16], readings: [u16]) -> Wear {
     charges = rankcode.group_at(readings, index)
     match group.read(charges) {
       // A flat group reads as 0 whatever it held, so it's lost even if that happens to be right.
-      _ if charges.all(charge => charge == charges[0]) => wear.lost += 1
+      _ if group.reads_flat(charges) => wear.lost += 1
       :intact(value) if value == original => {}
       :corrected(value) if value == original => wear.corrected += 1
       else => wear.lost += 1

@@ -16,10 +16,10 @@ proof fn reading_gives_cost(written: [u16], readings: [u16], index: Int, origina
 
   spec charges = group.charges_at(readings, index)
   claim (sturdy.group_cost(written, readings, index) > 0)
-    == (sturdy.is_flat(charges)
+    == (group.is_flat(charges)
       or (group.read(charges) != :intact(original) and group.read(charges) != :corrected(original)))
   claim sturdy.is_corrected(written, readings, index)
-    == (not sturdy.is_flat(charges) and group.read(charges) == :corrected(original))
+    == (not group.is_flat(charges) and group.read(charges) == :corrected(original))
 
   // The written group ranks as its value's cells do, so swaps can be counted from either.
   group.reading_is_exact(original, group.charges_at(written, index))

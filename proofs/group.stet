@@ -278,7 +278,7 @@ internal proof fn ranks_give_the_charges(digits: Digits, value: Value, charges: 
 }
 
 internal proof fn flat_reads_as_zero(charges: Charges) {
-  require every cell in 0..size { charges[cell] == charges[0] }
+  require is_flat(charges)
   claim read(charges) == :intact(0)
 }
 

@@ -21,7 +21,7 @@ proof fn stripes_are_counted(needed: Int, spares: Spares) {
 
 spec fn reading_in(cells: [u16], index: Int) -> Reading {
   charges = group.charges_at(cells, index)
-  if is_flat(charges) { :unreadable } else { group.read(charges) }
+  if group.is_flat(charges) { :unreadable } else { group.read(charges) }
 }
 
 spec fn readings_in(cells: [u16]) -> [Reading] {

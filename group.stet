@@ -295,6 +295,14 @@ pub spec fn has_one_swap_at_most(written: Charges, readings: Charges) -> Bool {
   }
 }
 
+// A capsule is *lightly worn* if it has all of its cells, and no group has more than one swap or
+// tie.
+pub spec fn is_lightly_worn(written: [u16], readings: [u16]) -> Bool {
+  readings.size == written.size and every index in 0..readings.size / size {
+    has_one_swap_at_most(charges_at(written, index), charges_at(readings, index))
+  }
+}
+
 // Whether cell `a` ranks below cell `b`. Of two equal cells, the later does.
 pub spec fn is_below(charges: Charges, a: Int, b: Int) -> Bool {
   0 <= a < size

@@ -36,7 +36,9 @@ proof fn wear_is_light(written: [u16], bytes: [u8], readings: [u16]) {
     min(written[cell], 38_401) <= readings[cell] <= written[cell]
   }
 
-  claim every index in 0..readings.size / 12 {
+  claim group.is_lightly_worn(written, readings)
+
+  prove every index in 0..readings.size / 12 {
     group.has_one_swap_at_most(charges_at(written, index), charges_at(readings, index))
   } by {
     only_the_fullest_two_move(number_at(bytes, index), charges_at(readings, index))

@@ -5,11 +5,7 @@ part of rankcode
 // If at most one pair of cells in each group is swapped or tied, then however far they've drained,
 // decoding succeeds and gives the message that was written.
 pub proof fn message_survives(message: [u8], readings: [u16]) {
-  require readings.size == encode(message).size
-  require every index in 0..readings.size / group.size {
-    group.has_one_swap_at_most(group_at(encode(message), index), group_at(readings, index))
-  }
-
+  require group.is_lightly_worn(encode(message), readings)
   claim decode(readings).message == message
 
   // It counts just the groups in which two cells now rank the other way round.
@@ -108,6 +104,9 @@ pub spec fn is_explained(readings: [u16], index: Int) -> Bool {
       or group.has_one_swap(group.write(value), group.charges_at(readings, index))
   }
 }
+
+// The sturdy format's claims use the next two terms too. They're here since callers' proofs name
+// them.
 
 // Whether every group is flat, including a last one that's cut short.
 pub spec fn has_drained_flat(readings: [u16]) -> Bool {

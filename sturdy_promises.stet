@@ -5,11 +5,7 @@ part of sturdy
 // If at most one pair of cells in each group is swapped or tied, then however far they've drained,
 // decoding gives the message that was written, and nothing needs repair.
 pub proof fn swaps_cost_nothing(message: [u8], spares: Spares, readings: [u16]) {
-  require readings.size == encode(message, spares).size
-  require every index in 0..readings.size / 12 {
-    group.has_one_swap_at_most(group_at(encode(message, spares), index), group_at(readings, index))
-  }
-
+  require group.is_lightly_worn(encode(message, spares), readings)
   claim decode(readings).message == message and decode(readings).spares == spares
   claim decode(readings).repaired_groups == 0 and decode(readings).highest_cost == 0
 
@@ -53,11 +49,7 @@ pub proof fn flat_is_refused(readings: [u16]) {
 
 // A capsule in the basic format is refused whatever it holds, even with a swap in every group.
 pub proof fn basic_format_is_refused(message: [u8], readings: [u16]) {
-  require readings.size == rankcode.encode(message).size
-  require every index in 0..readings.size / 12 {
-    group.has_one_swap_at_most(group_at(rankcode.encode(message), index), group_at(readings, index))
-  }
-
+  require group.is_lightly_worn(rankcode.encode(message), readings)
   claim decode(readings) fails :beyond_repair
 
   rankcode.message_survives(message, readings)

@@ -177,11 +177,7 @@ proof fn layout_is_found(written: [u8], message: [u8], spares: Spares) {
 }
 
 proof fn swaps_are_undone(fresh: [u16], written: [u8], cells: [u16]) {
-  require stores(fresh, written), fresh.size == cells.size, written.size % 3 == 0
-  require every index in 0..cells.size / 12 {
-    group.has_one_swap_at_most(group.charges_at(fresh, index), group.charges_at(cells, index))
-  }
-
+  require stores(fresh, written), written.size % 3 == 0, group.is_lightly_worn(fresh, cells)
   claim every index in 0..cells.size / 12 { cost_at(written, readings_in(cells), index) == 0 }
   claim spelled(readings_in(cells)) == written
 

@@ -3,31 +3,30 @@
 //
 //     stet build bench/spares.stet -o tmp/spares && tmp/spares
 import random
-import rankcode
 import rankcode/capsule { Capsule, Leak }
-import rankcode/sturdy { Spares }
+import ../demo/format { Format }
 
 const seeds = 9
 
+const formats: List<Format> = [
+  :basic,
+  :sturdy(0),
+  :sturdy(2),
+  :sturdy(8),
+  :sturdy(32),
+  :sturdy(64),
+  :sturdy(128),
+]
+
 fn main() {
   var rng = random.new(2077)
-  choices: List<Spares?> = [none, 0, 2, 8, 32, 64, 128]
   for size in [174, 1 << 20] {
     message = rng.bytes(size)
-    for choice in choices {
-      cells = if choice is some(spares) {
-        sturdy.encode(message, spares)
-      } else {
-        rankcode.encode(message)
-      }
-
+    for format in formats {
+      cells = format.encode(message)
       years = List
-        .filled_by(
-          seeds,
-          seed => lifetime(Capsule.new(copy cells, Leak { seed }), choice is not none),
-        )
+        .filled_by(seeds, seed => lifetime(Capsule.new(copy cells, Leak { seed }), format))
         .sorted()
-      format: Text = if choice is some(spares) { "{spares} spares" } else { "basic" }
       Console.print(
         "{size} bytes, {format}: {cells.size.with_commas()} cells, {years[seeds / 2]} years ({years[0]} to {years[seeds - 1]})"
       )
@@ -36,18 +35,10 @@ fn main() {
 }
 
 // The last whole year before the capsule is first refused.
-fn lifetime(buried: Capsule, is_sturdy: Bool) -> Int {
+fn lifetime(buried: Capsule, format: Format) -> Int {
   var year = 0
   loop {
-    readings = buried.read_after(F64(year + 1))
-    _ = (if is_sturdy {
-      sturdy.decode(readings).message
-    } else {
-      rankcode.decode(readings).message
-    }) catch _ {
-      return year
-    }
-
+    _ = format.decode(buried.read_after(F64(year + 1))) catch _ { return year }
     year += 1
   }
 }

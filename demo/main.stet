@@ -8,6 +8,7 @@ import rankcode
 import rankcode/capsule { Capsule, Floor, HalfLife, Leak, Spread }
 import rankcode/group
 import rankcode/sturdy { Spares }
+import ./format { Format }
 
 const letter = "To whoever opens this: we planted the pear tree by the gate, so the fruit is yours. We hope that the bees are well, that the river is clean, and that you still write letters."
 
@@ -27,15 +28,32 @@ Options is cli.Cli { file as "FILE" }
 // How many groups the code put right, and how many had more damage than it could.
 data Wear { corrected: Size = 0, lost: Size = 0 }
 
+// The columns of one line of the table.
+data Row {
+  year: Text,
+  fullest: Text,
+  corrected: Text,
+  lost: Text,
+  repaired: Text = "-",
+  highest_cost: Text = "-",
+  outcome: Text = "",
+}
+
+const headings = Row {
+  year: "year",
+  fullest: "fullest",
+  corrected: "corrected",
+  lost: "lost",
+  repaired: "repaired",
+  highest_cost: "highest cost",
+  outcome: "message",
+}
+
 fn main() -> u8 {
   options = cli.read<Options>("demo") catch e { return cli.report(e) }
   message = if options.file is some(file) { io.read(file.path()) } else { copy letter.bytes }
-
-  written = if options.spares is some(spares) {
-    sturdy.encode(message, spares)
-  } else {
-    rankcode.encode(message)
-  }
+  format: Format = if options.spares is some(spares) { :sturdy(spares) } else { :basic }
+  written = format.encode(message)
 
   leak = Leak {
     half_life: options.half_life,
@@ -50,20 +68,9 @@ fn main() -> u8 {
     "{message.size.with_commas()} bytes in {(written.size / group.size).with_commas()} groups of {group.size} cells\n"
   )
 
-  is_sturdy = options.spares is not none
-  heading: Text = if is_sturdy {
-    with_repairs("repaired", "highest cost", "message")
-  } else {
-    "message"
-  }
-
-  print_row("year", "fullest", "corrected", "lost", heading)
+  print_row(format, headings)
   for year in 0..=10 * Int(options.decades) by 10 {
-    readings = capsule.read_after(F64(year))
-    fullest = readings.max() else panic("even an empty message has cells")
-    wear = measure_wear(written, readings)
-    ending = if is_sturdy { sturdy_outcome(message, readings) } else { outcome(message, readings) }
-    print_row("{year}", "{fullest}", "{wear.corrected}", "{wear.lost}", ending)
+    print_row(format, row_for(year, format, message, written, capsule.read_after(F64(year))))
   }
 
   0
@@ -79,27 +86,29 @@ fn warn_of_high_floor(floor: Floor) {
   }
 }
 
-fn outcome(message: [u8], readings: [u16]) -> Text {
-  decoded = rankcode.decode(readings) catch e { return "refused: {e}" }
-  verdict(message, decoded.message)
-}
+fn row_for(year: Int, format: Format, message: [u8], written: [u16], readings: [u16]) -> Row {
+  fullest = readings.max() else panic("even an empty message has cells")
+  wear = measure_wear(written, readings)
+  var row = Row {
+    year: "{year}",
+    fullest: "{fullest}",
+    corrected: "{wear.corrected}",
+    lost: "{wear.lost}",
+  }
 
-fn sturdy_outcome(message: [u8], readings: [u16]) -> Text {
-  decoded = sturdy.decode(readings) catch e { return with_repairs("-", "-", "refused: {e}") }
-  with_repairs(
-    "{decoded.repaired_groups}",
-    "{decoded.highest_cost}",
-    verdict(message, decoded.message),
-  )
-}
+  decoded = format.decode(readings) catch e { return Row { ..row, outcome: "refused: {e}" } }
+  if decoded.repairs is some(repairs) {
+    row.repaired = "{repairs.groups}"
+    row.highest_cost = "{repairs.highest_cost}"
+  }
 
-fn verdict(message: [u8], found: [u8]) -> Text {
-  if found == message { "recovered" } else { "WRONG, but it matched its checksum" }
-}
+  row.outcome = if decoded.message == message {
+    "recovered"
+  } else {
+    "WRONG, but it matched its checksum"
+  }
 
-// Puts the sturdy format's two columns before the last one.
-fn with_repairs(repaired: Str, highest_cost: Str, message: Str) -> Text {
-  "{repaired.pad_start(8)}  {highest_cost.pad_start(12)}  {message}"
+  row
 }
 
 // An experiment knows what was written, so unlike a real reader it can count the miscorrections.
@@ -133,8 +142,12 @@ fn measure_wear(written: [u16], readings: [u16]) -> Wear {
   wear
 }
 
-fn print_row(year: Str, fullest: Str, corrected: Str, lost: Str, message: Str) {
-  Console.print(
-    "{year.pad_start(4)} {fullest.pad_start(8)} {corrected.pad_start(10)} {lost.pad_start(7)}  {message}"
-  )
+fn print_row(format: Format, row: Row) {
+  var line = "{row.year.pad_start(4)} {row.fullest.pad_start(8)}"
+  line += " {row.corrected.pad_start(10)} {row.lost.pad_start(7)}"
+  if format is :sturdy(_) {
+    line += "  {row.repaired.pad_start(8)}  {row.highest_cost.pad_start(12)}"
+  }
+
+  Console.print("{line}  {row.outcome}")
 }

@@ -22,13 +22,9 @@ fn run_demo(take arguments: List<Text>, note: [u8] = "hello") -> List<Text> {
   run.printed
 }
 
-fn with_spares(take arguments: List<Text>, spares: Spares?) -> List<Text> {
-  if spares is some(count) { arguments.push("--spares={count}") }
+fn in_format(take arguments: List<Text>, format: Format) -> List<Text> {
+  if format is :sturdy(spares) { arguments.push("--spares={spares}") }
   arguments
-}
-
-fn cells_for(message: [u8], spares: Spares?) -> List<u16> {
-  if spares is some(count) { sturdy.encode(message, count) } else { rankcode.encode(message) }
 }
 
 test "the letter is recovered for 90 years, and then refused" {
@@ -77,17 +73,17 @@ test "a sturdy group that held 0 counts as lost once it's flat" {
 
 test "no row shows fewer groups lost than are flat, with any message, format or floor" (
   text: List<u8>,
-  spares: Spares?,
+  format: Format,
   seed: Int,
 ) {
   // A group only goes flat if none of its cells is below the floor, so most of these are that low.
   var rng = random.new(seed)
   floor = u16(rng.below(6000))
   message = text + List.filled(rng.below(30), u8(0))
-  arguments = with_spares(["note.txt", "--decades=20", "--floor={floor}", "--seed={seed}"], spares)
+  arguments = in_format(["note.txt", "--decades=20", "--floor={floor}", "--seed={seed}"], format)
   rows = run_demo(arguments, message)[3..]
 
-  buried = Capsule.new(cells_for(message, spares), Leak { seed, floor })
+  buried = Capsule.new(format.encode(message), Leak { seed, floor })
   for decade in 0..=20 {
     readings = buried.read_after(10.0 * F64(decade))
     flat = readings.chunks(12).filter(cells => cells.min() == cells.max()).size
@@ -172,15 +168,15 @@ fn floor_warning(floor: Floor, cells: Int) -> Text {
 
 test "there's no warning unless the floor is above the emptiest level" {
   options = each("", "--floor 3000", "--floor 5154")
-  format = each("", "--spares 8")
-  run = try_demo("{options} {format}".words().map(word => "{word}"))
+  spares = each("", "--spares 8")
+  run = try_demo("{options} {spares}".words().map(word => "{word}"))
   expect run.code == 0 and run.logged.is_empty()
 }
 
 test "a higher floor gets one warning, of how many cells never change" {
   (floor, cells) = each((5155, 1), (38_400, 9), (38_401, 10), (65_535, 12))
-  format = each("", "--spares 8")
-  run = try_demo("--floor {floor} {format}".words().map(word => "{word}"))
+  spares = each("", "--spares 8")
+  run = try_demo("--floor {floor} {spares}".words().map(word => "{word}"))
   expect run.code == 0
   expect run.logged == [floor_warning(u16(floor), cells)]
 }
@@ -193,11 +189,11 @@ test "a letter that a floor keeps for 1,000 years comes with a warning" {
 }
 
 // Ages the letter until it has settled, to see which of its cells never reach the floor.
-fn expect_true_warning(floor: Floor, spares: Spares?) {
-  run = try_demo(with_spares(["--decades=0", "--floor={floor}"], spares))
-  expect run.code == 0 and run.printed == run_demo(with_spares(["--decades=0"], spares))
+fn expect_true_warning(floor: Floor, format: Format) {
+  run = try_demo(in_format(["--decades=0", "--floor={floor}"], format))
+  expect run.code == 0 and run.printed == run_demo(in_format(["--decades=0"], format))
 
-  settled = Capsule.new(cells_for(letter, spares), Leak { floor }).read_after(1000.0)
+  settled = Capsule.new(format.encode(letter), Leak { floor }).read_after(1000.0)
   for cells in settled.chunks(12) {
     stuck = cells.count(charge => charge != floor)
     expect run.logged == if stuck == 0 { [] } else { [floor_warning(floor, stuck)] }
@@ -206,16 +202,16 @@ fn expect_true_warning(floor: Floor, spares: Spares?) {
 
 test "any floor gets a warning just if some cells never settle at it" (
   floor: Floor,
-  spares: Spares?,
+  format: Format,
 ) {
-  expect_true_warning(floor, spares)
+  expect_true_warning(floor, format)
 }
 
 test "the warning is right at each level, and on both sides of it" {
   for level in group.write(0) {
     for floor in [level - 1, level, level + 1] {
-      expect_true_warning(floor, none)
-      expect_true_warning(floor, 8)
+      expect_true_warning(floor, :basic)
+      expect_true_warning(floor, :sturdy(8))
     }
   }
 }

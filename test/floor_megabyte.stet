@@ -2,7 +2,7 @@
 import random
 import rankcode
 import rankcode/capsule { Capsule, Floor, Leak, Years }
-import rankcode/sturdy { Spares }
+import ../demo/format { Format }
 
 // These lie below the levels that are written, among them and above them.
 const floors: [Floor; 4] = [3000, 7000, 40_001, 65_535]
@@ -13,8 +13,8 @@ fn main() {
   compare_with_lowered(rankcode.encode(message))
   for floor in floors {
     for years in [100.0, 300.0] {
-      time_lifetime(message, none, floor, years)
-      time_lifetime(message, 128, floor, years)
+      time_lifetime(message, :basic, floor, years)
+      time_lifetime(message, :sturdy(128), floor, years)
     }
   }
 }
@@ -29,25 +29,13 @@ fn compare_with_lowered(cells: [u16]) {
   }
 }
 
-// If `spares` is none, it uses the basic format.
-fn time_lifetime(message: [u8], spares: Spares?, floor: Floor, years: Years) {
+fn time_lifetime(message: [u8], format: Format, floor: Floor, years: Years) {
   start = Clock.monotonic()
-  cells = if spares is some(count) {
-    sturdy.encode(message, count)
-  } else {
-    rankcode.encode(message)
-  }
-
-  readings = Capsule.new(cells, Leak { floor }).read_after(years)
-  outcome = decode(readings, spares is not none) catch _ { none }
+  readings = Capsule.new(format.encode(message), Leak { floor }).read_after(years)
+  outcome = format.decode(readings) catch _ { none }
   took = Clock.monotonic() - start
 
-  format = if spares is none { "basic" } else { "sturdy" }
   Console.print("{format}, a floor of {floor}, {years} years: {took}")
-  if outcome is some(found) and found != message { panic("the message changed") }
+  if outcome is some(decoded) and decoded.message != message { panic("the message changed") }
   if took > 10s { panic("that took too long") }
-}
-
-fn decode(readings: [u16], is_sturdy: Bool) -> List<u8> {
-  if is_sturdy { sturdy.decode(readings).message } else { rankcode.decode(readings).message }
 }

@@ -1,4 +1,5 @@
 import random
+import ./helpers { cells_for }
 
 // Checks each lane against the reader of one group, and returns how many were intact.
 fn expect_same_reading(charges: [u16]) -> Int {
@@ -19,7 +20,7 @@ fn expect_same_reading(charges: [u16]) -> Int {
 }
 
 test "a block reads what was written in each lane" (values: [group.Value; groups]) {
-  expect expect_same_reading(values.flat_map(value => copy group.write(value)[..])) == groups
+  expect expect_same_reading(cells_for(values)) == groups
 }
 
 test "a block is written as it is one group at a time" (values: [group.Value; groups]) {

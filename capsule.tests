@@ -1,9 +1,8 @@
-import crc
 import random
+import ./demo/sample { letter }
+import ./helpers { checksum_of, fixed_message, postcard }
 import ./rankcode
 import ./sturdy
-
-const letter = "To whoever opens this: we hope that the bees are well."
 
 test "a new capsule reads as it was written" (cells: List<u16>, leak: Leak) {
   expect Capsule.new(cells, leak).read_after(0.0) == cells
@@ -33,7 +32,7 @@ test "a cell at or below the floor keeps its charge" {
   years = each(0.0, 10.0, 1000.0, F64.max_value())
   expect Capsule.new([0, 999, 1000], Leak { floor: 1000 }).read_after(years) == [0, 999, 1000]
 
-  cells = rankcode.encode(letter)
+  cells = rankcode.encode(postcard)
   expect Capsule.new(cells, Leak { floor: each(60_000, 65_535) }).read_after(years) == cells
 }
 
@@ -63,7 +62,7 @@ test "extreme leaks drain everything or nothing" {
 }
 
 test "the seed decides the rates" {
-  cells = rankcode.encode(letter)
+  cells = rankcode.encode(postcard)
   first = Capsule.new(cells, Leak { seed: 1 }).read_after(20.0)
   expect Capsule.new(cells, Leak { seed: 1 }).read_after(20.0) == first
   expect Capsule.new(cells, Leak { seed: 2 }).read_after(20.0) != first
@@ -83,14 +82,9 @@ test "a seed reads as it always has" {
 
 // There are enough cells here that a change in the rates' last digits would move some reading.
 test "a seed reads as it always has, across several jobs" {
-  message = List.filled_by(10_001, at => u8.wrap(at * at / 7 + at))
-  capsule = Capsule.new(rankcode.encode(message), Leak { seed: 2077 })
+  capsule = Capsule.new(rankcode.encode(fixed_message(10_001)), Leak { seed: 2077 })
   expect checksum_of(capsule.read_after(10.0)) == 0xe3c0_4232_2b76_5b44
   expect checksum_of(capsule.read_after(60.0)) == 0x7a66_dc03_0151_8212
-}
-
-fn checksum_of(readings: [u16]) -> u64 {
-  crc.crc64(0, readings.flat_map(reading => copy reading.le_bytes()[..]))
 }
 
 test "a cell's rate doesn't depend on the other cells" (
@@ -121,17 +115,17 @@ test "the readings show the half-life and the spread that were asked for" {
   expect ((squares / 10_001.0).sqrt() - 0.05).abs() < 0.0015
 }
 
-test "a letter outlasts every threshold, is corrected as it wears, and at last is refused" {
-  cells = rankcode.encode(letter)
+test "a postcard outlasts every threshold, is corrected as it wears, and at last is refused" {
+  cells = rankcode.encode(postcard)
   capsule = Capsule.new(cells)
 
   // At 40 years, the fullest cell holds less than the emptiest was given.
   faded = capsule.read_after(40.0)
   expect faded.all(charge => cells.all(written => charge < written))
-  expect rankcode.decode(faded) == rankcode.Decoded { message: letter, corrected_groups: 0 }
+  expect rankcode.decode(faded) == rankcode.Decoded { message: postcard, corrected_groups: 0 }
 
   worn = rankcode.decode(capsule.read_after(95.0))
-  expect worn.message == letter.bytes and worn.corrected_groups > 0
+  expect worn.message == postcard.bytes and worn.corrected_groups > 0
 
   expect rankcode.decode(capsule.read_after(150.0)) fails _
 }
@@ -163,17 +157,27 @@ test "at no floor is a wrong message returned" (message: List<u8>, seed: Int) {
   if (sturdy.decode(spared) catch _ { none }) is some(decoded) { expect decoded.message == message }
 }
 
-test "38401 is the lowest floor at which the letter lasts for ever" {
+test "38401 is the lowest floor at which the postcard lasts for ever" {
   leak = Leak { floor: each(38_400, 38_401) }
-  basic = Capsule.new(rankcode.encode(letter), leak).read_after(F64.max_value())
-  spared = Capsule.new(sturdy.encode(letter, 0), leak).read_after(F64.max_value())
+  basic = Capsule.new(rankcode.encode(postcard), leak).read_after(F64.max_value())
+  spared = Capsule.new(sturdy.encode(postcard, 0), leak).read_after(F64.max_value())
   if leak.floor == 38_401 {
-    expect rankcode.decode(basic).message == letter.bytes
-    expect sturdy.decode(spared).message == letter.bytes
+    expect rankcode.decode(basic).message == postcard.bytes
+    expect sturdy.decode(spared).message == postcard.bytes
   } else {
     expect rankcode.decode(basic) fails _
     expect sturdy.decode(spared) fails :beyond_repair
   }
+}
+
+test "once the letter has settled at the floor, both formats refuse it" {
+  basic = Capsule.new(rankcode.encode(letter), Leak { floor: 3000 }).read_after(300.0)
+  expect basic.all(charge => charge == 3000)
+  expect rankcode.decode(basic) fails :bad_checksum
+
+  spared = Capsule.new(sturdy.encode(letter, 8), Leak { floor: 3000 }).read_after(300.0)
+  expect spared.all(charge => charge == 3000)
+  expect sturdy.decode(spared) fails :beyond_repair
 }
 
 // The plain simulation, which takes one cell at a time.

@@ -1,15 +1,11 @@
 import random
-
-// Lists the cells from the fullest to the emptiest.
-fn order_of(charges: Charges) -> List<Int> {
-  List.filled_by(12, cell => cell).sorted_by(cell => -Int(charges[cell]))
-}
+import ./helpers { in_rank, swap_neighbours }
 
 test "two codewords, worked by hand" {
-  expect order_of(write(0)) == [0, 1, 2, 3, 4, 5, 6, 7, 8, 9, 10, 11]
+  expect in_rank(write(0)) == [0, 1, 2, 3, 4, 5, 6, 7, 8, 9, 10, 11]
 
   // Cell 4 has one inversion, which weighs 3. The other 21 are 1 * 1 + 1 * 2 + 3 * 6.
-  expect order_of(write(1)) == [3, 1, 2, 4, 0, 5, 6, 7, 8, 9, 10, 11]
+  expect in_rank(write(1)) == [3, 1, 2, 4, 0, 5, 6, 7, 8, 9, 10, 11]
 }
 
 test "a group uses each level once" (value: Value) { expect write(value).sorted() == levels }
@@ -18,7 +14,7 @@ test "reading undoes writing" (value: Value) { expect read(write(value)) == :int
 
 test "draining that keeps the order keeps the value" (value: Value, gaps: [u8; 12]) {
   var charges = write(value), charge = u16(0)
-  for place, cell in reverse order_of(charges) {
+  for place, cell in reverse in_rank(charges) {
     charges[cell] = charge
     charge += 1 + u16(gaps[place])
   }
@@ -34,7 +30,7 @@ test "an order that counts past 24 bits is unreadable" {
 }
 
 test "any adjacent swap is corrected" (value: Value) {
-  order = order_of(write(value))
+  order = in_rank(write(value))
   for place in 1..12 {
     var charges = write(value)
     charges.swap(order[place - 1], order[place])
@@ -43,7 +39,7 @@ test "any adjacent swap is corrected" (value: Value) {
 }
 
 test "a tie between neighbours keeps the value, and goes to the earlier cell" (value: Value) {
-  order = order_of(write(value))
+  order = in_rank(write(value))
   for place in 1..12 {
     (fuller, emptier) = (order[place - 1], order[place])
     var charges = write(value)
@@ -66,7 +62,7 @@ test "damage that no single swap explains is unreadable" {
 test "a swap of cells that aren't neighbours is unreadable, even if it moves just one digit" {
   // Cell 4 lies between cells 2 and 0, so trading those two only changes the digit of cell 2.
   var charges = write(1)
-  expect order_of(charges)[2..5] == [2, 4, 0]
+  expect in_rank(charges)[2..5] == [2, 4, 0]
   charges.swap(0, 2)
   expect inversions(charges) == [0, 1, 0, 3, 1, 0, 0, 0, 0, 0, 0, 0]
   expect read(charges) == :unreadable
@@ -117,11 +113,7 @@ test "shuffled charges read as they do for the plain reader" (seed: Int) {
 
 test "any two swaps read as they do for the plain reader" (value: Value, first: u8, second: u8) {
   var charges = write(value)
-  for place in [first % 11, second % 11] {
-    order = order_of(charges)
-    charges.swap(order[place], order[place + 1])
-  }
-
+  for place in [first % 11, second % 11] { swap_neighbours(edit charges, 0, place) }
   expect read(charges) == plain_read(charges)
 }
 

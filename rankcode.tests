@@ -1,14 +1,7 @@
 import crc
 import random
+import ./helpers { in_rank, postcard, swap_neighbours }
 import ./sturdy
-
-const letter = "To whoever opens this: we hope that the bees are well."
-
-// Makes the cell at a place in a group's order trade charges with the next emptier one.
-fn swap_neighbours(edit cells: [u16], index: Int, place: Int) {
-  order = List.filled_by(12, cell => index * 12 + cell).sorted_by(cell => -Int(cells[cell]))
-  cells.swap(order[place], order[place + 1])
-}
 
 test "decoding undoes encoding" (message: List<u8>) {
   expect decode(encode(message)) == Decoded { message, corrected_groups: 0 }
@@ -27,10 +20,10 @@ test "any draining that keeps each group in order keeps the message" (
   seed: Int,
 ) {
   var rng = random.new(seed), cells = encode(message)
-  for start in 0..cells.size by 12 {
+  for index in 0..cells.size / 12 {
     // From the emptiest up, each cell keeps any amount that's more than the one below it kept.
     var least = 0
-    for cell in List.filled_by(12, i => start + i).sorted_by(i => cells[i]) {
+    for cell in reverse in_rank(cells, index) {
       kept = rng.between(least, if rng.chance(0.5) { least } else { Int(cells[cell]) })
       cells[cell] = u16(kept)
       least = kept + 1
@@ -48,7 +41,7 @@ test "a swap in every group at once is corrected" (message: List<u8>, seed: Int)
 }
 
 test "two swaps in any one group are refused, unless they cancel" {
-  fresh = encode(letter)
+  fresh = encode(postcard)
   var refusals = Set<Text>()
   for index in 0..fresh.size / 12 {
     for first in 0..11 {
@@ -83,7 +76,7 @@ test "heavy damage never gives a wrong message" (message: List<u8>, swaps: u8, s
 }
 
 test "cells that have drained flat are refused" {
-  cells = encode(each("", letter)).map(_ => u16(0))
+  cells = encode(each("", postcard)).map(_ => u16(0))
   expect decode(cells) fails :bad_checksum
 }
 
@@ -139,7 +132,7 @@ fn unlucky_message(text: [u8]) -> List<u8> {
 }
 
 test "groups that have drained away don't pass for zeros, though a cell has some charge left" {
-  var cells = encode(unlucky_message(letter))
+  var cells = encode(unlucky_message(postcard))
   cells[36..].fill(0)
   cells[each(36, cells.size - 12, cells.size - 11)] = 1
   expect decode(cells) fails :bad_checksum
@@ -163,17 +156,17 @@ test "a message whose checksum really is 0 survives a tie in every group" (seed:
   message = unlucky_message(List.filled(zeros, u8(0)))
   var cells = encode(message)
   expect group.read(group_at(cells, cells.size / 12 - 1)) == :intact(0)
-  for start in 0..cells.size by 12 {
-    order = List.filled_by(12, cell => start + cell).sorted_by(cell => cells[cell])
+  for index in 0..cells.size / 12 {
+    order = in_rank(cells, index)
     place = rng.below(11)
-    cells[order[place + 1]] = cells[order[place]]
+    cells[order[place]] = cells[order[place + 1]]
   }
 
   expect decode(cells).message == message
 }
 
 test "cells that are cut short anywhere are refused" {
-  cells = encode(letter)
+  cells = encode(postcard)
   for size in 0..cells.size {
     if size % 12 == 0 {
       expect decode(cells[..size]) fails :bad_checksum
@@ -184,7 +177,7 @@ test "cells that are cut short anywhere are refused" {
 }
 
 test "groups that have traded places are refused" {
-  cells = encode(letter)
+  cells = encode(postcard)
   expect decode(cells[12..24] + cells[..12] + cells[24..]) fails :bad_checksum
 }
 

@@ -1,18 +1,8 @@
 import random
-
-const letter = "To whoever opens this: we planted the pear tree by the gate, so the fruit is yours. We hope that the bees are well, that the river is clean, and that you still write letters."
+import ./demo/sample { letter }
+import ./helpers { in_rank, swap_neighbours, words }
 
 const wish = "We hope that the bees are well."
-
-// The cells of a group, from the fullest to the emptiest.
-fn in_rank(cells: [u16], index: Int) -> List<Int> {
-  List.filled_by(12, cell => index * 12 + cell).sorted_by(cell => -Int(cells[cell]))
-}
-
-fn swap_neighbours(edit cells: [u16], index: Int, place: Int) {
-  order = in_rank(cells, index)
-  cells.swap(order[place], order[place + 1])
-}
 
 fn flatten(edit cells: [u16], first: Int, count: Int = 1) {
   cells[12 * first..12 * (first + count)].fill(300)
@@ -300,7 +290,7 @@ test "noise is beyond repair" (groups: u8, levels: u8, seed: Int) {
 }
 
 // The basic format gives wrong answers for this message (tests/format.tests).
-const numbers = [-1, 0, -1, 42, 7].flat_map(n => copy u64.wrap(n).le_bytes()[..])
+const numbers = words([-1, 0, -1, 42, 7])
 
 fn expect_exact_or_refused(cells: [u16], message: [u8]) {
   decoded = decode(cells) catch e {

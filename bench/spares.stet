@@ -5,6 +5,7 @@
 import random
 import rankcode/capsule { Capsule, Leak }
 import ../demo/format { Format }
+import ../demo/sample { letter }
 
 const seeds = 9
 
@@ -20,7 +21,7 @@ const formats: List<Format> = [
 
 fn main() {
   var rng = random.new(2077)
-  for size in [174, 1 << 20] {
+  for size in [letter.size, 1 << 20] {
     message = rng.bytes(size)
     for format in formats {
       cells = format.encode(message)

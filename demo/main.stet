@@ -9,8 +9,7 @@ import rankcode/capsule { Capsule, Floor, HalfLife, Leak, Spread }
 import rankcode/group
 import rankcode/sturdy { Spares }
 import ./format { Format }
-
-const letter = "To whoever opens this: we planted the pear tree by the gate, so the fruit is yours. We hope that the bees are well, that the river is clean, and that you still write letters."
+import ./sample { letter }
 
 // Buries a message in a simulated capsule, and reads it back every ten years.
 data Options {

@@ -1,5 +1,6 @@
 import random
 import system { FakeDisk, FakeEnv, FakeLog, FakeStdout }
+import ../helpers { cells_for }
 
 data Run { code: u8, printed: List<Text>, logged: List<Text> }
 
@@ -46,14 +47,10 @@ test "a file is buried with the leak that's asked for" {
 }
 
 test "a group that reads as another value counts as lost" {
-  written = concat_groups([group.write(0), group.write(0), group.write(0)])
-  var readings = concat_groups([group.write(0), group.write(0), group.write(7)])
+  written = cells_for([0, 0, 0])
+  var readings = cells_for([0, 0, 7])
   readings.swap(0, 1)
   expect measure_wear(written, readings) == Wear { corrected: 1, lost: 1 }
-}
-
-fn concat_groups(groups: [group.Charges]) -> List<u16> {
-  groups.flat_map(charges => copy charges[..])
 }
 
 test "groups of zeros count as lost once they're flat" {
@@ -227,14 +224,4 @@ test "spares, a half-life or a spread that's out of range is refused" {
   run = try_demo([option, value])
   expect run.code == 2 and run.printed.is_empty()
   expect run.logged.size == 1 and run.logged[0].contains(option)
-}
-
-test "once the letter has settled at the floor, both formats refuse it" {
-  basic = Capsule.new(rankcode.encode(letter), Leak { floor: 3000 }).read_after(300.0)
-  expect basic.all(charge => charge == 3000)
-  expect rankcode.decode(basic) fails :bad_checksum
-
-  spared = Capsule.new(sturdy.encode(letter, 8), Leak { floor: 3000 }).read_after(300.0)
-  expect spared.all(charge => charge == 3000)
-  expect sturdy.decode(spared) fails :beyond_repair
 }

@@ -7,6 +7,7 @@
 import crc
 import rankcode { Decoded }
 import rankcode/group
+import ../helpers { checksum_of, fixed_message, words }
 
 const note = "Open in 2077."
 
@@ -56,9 +57,9 @@ test "a worn capsule is still read" {
 // The short messages don't fill a block of 32 groups, and the second of these takes several jobs.
 test "a long message is written as the cells that have this checksum" {
   (size, checksum) = each((1000, u64(0x59cd_cfac_87d3_7197)), (10_001, u64(0xe900_e745_d2c5_4a56)))
-  message = List.filled_by(size, at => u8.wrap(at * at / 7 + at))
+  message = fixed_message(size)
   cells = rankcode.encode(message)
-  expect crc.crc64(0, cells.flat_map(cell => copy cell.le_bytes()[..])) == checksum
+  expect checksum_of(cells) == checksum
   expect rankcode.decode(cells).message == message
 }
 
@@ -75,8 +76,6 @@ test "three groups that go flat in their places can pass for zeros" {
   expect cells == other_cells
   expect rankcode.decode(cells) == Decoded { message: other, corrected_groups: 0 }
 }
-
-fn words(numbers: [Int]) -> List<u8> { numbers.flat_map(n => copy u64.wrap(n).le_bytes()[..]) }
 
 test "after eight bytes of 255 and some zeros, a lost or repeated group can go unnoticed" {
   message = words([-1, 0, -1, 42, 7])

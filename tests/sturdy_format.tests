@@ -8,6 +8,7 @@ import crc
 import rankcode
 import rankcode/group
 import rankcode/sturdy
+import ../helpers { cells_for, fixed_message }
 
 const note = "Open in 2077."
 
@@ -21,10 +22,6 @@ const empty_values: List<group.Value> = [
   0xb0e300, 0x9842c4, 0x141cfc, 0xf4fb9a, 0x6f99c8, 0x2724b9, 0xe441ae, 0x939b64, 0x95a44c,
   0x781b99, 0x55b852, 0x757473, 0x796472, 0x003120,
 ]
-
-fn cells_for(values: [group.Value]) -> List<u16> {
-  values.flat_map(value => copy group.write(value)[..])
-}
 
 fn bytes_of(cells: [u16]) -> List<u8> {
   var bytes = List<u8>()
@@ -55,7 +52,7 @@ test "a message of several stripes is written as the groups that have this check
     (1001, 33, u64(0xf5dc_3fc0_3b79_aa18)),
     (3000, 128, u64(0x1fb0_2570_92b6_32d1)),
   )
-  message = List.filled_by(size, at => u8.wrap(at * at / 7 + at))
+  message = fixed_message(size)
   cells = sturdy.encode(message, spares)
   expect crc.crc64(0, bytes_of(cells)) == checksum
   expect sturdy.decode(cells).message == message

@@ -3,7 +3,7 @@
 // `reading` is the rule, and most of its time goes to `exp2`. But the rates are usually close to 1,
 // where a short polynomial brackets the fraction that's left. If both ends of the bracket round to
 // the same reading, that's the rule's answer too, and only the other cells need the rule itself.
-// Either way, each reading is checked against what was written. bench/floats.stet tries the
+// Either way, each reading is checked against what was written. tests/floats.stet tries the
 // bracket.
 //
 // With a floor, all of that is done to the part of each charge that's above it.

@@ -1,5 +1,5 @@
 #!/bin/sh
 # This tries billions of floats, which takes seconds only in an optimized build.
 set -e
-stet build bench/floats.stet -o tmp/floats
+stet build tests/floats.stet -o tmp/floats
 tmp/floats

@@ -3,6 +3,7 @@ import random
 import rankcode
 import rankcode/capsule { Capsule, Floor, Leak, Years }
 import ../demo/format { Format }
+import ./checks { check, check_time }
 
 // These lie below the levels that are written, among them and above them.
 const floors: [Floor; 4] = [3000, 7000, 40_001, 65_535]
@@ -23,9 +24,10 @@ fn compare_with_lowered(cells: [u16]) {
   floored = Capsule.new(copy cells, Leak { seed: 7, floor: 3000 })
   lowered = Capsule.new(cells.map(charge => charge - 3000), Leak { seed: 7 })
   for years in [0.0, 50.0, 100.0] {
-    if floored.read_after(years) != lowered.read_after(years).map(charge => charge + 3000) {
-      panic("at {years} years, a cell doesn't read 3000 more than it would with no floor")
-    }
+    check(
+      floored.read_after(years) == lowered.read_after(years).map(charge => charge + 3000),
+      "at {years} years, each cell reads 3000 more than it would with no floor",
+    )
   }
 }
 
@@ -33,9 +35,6 @@ fn time_lifetime(message: [u8], format: Format, floor: Floor, years: Years) {
   start = Clock.monotonic()
   readings = Capsule.new(format.encode(message), Leak { floor }).read_after(years)
   outcome = format.decode(readings) catch _ { none }
-  took = Clock.monotonic() - start
-
-  Console.print("{format}, a floor of {floor}, {years} years: {took}")
-  if outcome is some(decoded) and decoded.message != message { panic("the message changed") }
-  if took > 10s { panic("that took too long") }
+  check_time("follow {format} for {years} years, with a floor of {floor}", start)
+  if outcome is some(decoded) { check(decoded.message == message, "it's the same message") }
 }

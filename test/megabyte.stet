@@ -2,8 +2,9 @@
 import random
 import rankcode
 import rankcode/capsule { Capsule }
+import ./checks { check, check_time }
 
-fn main() -> u8 {
+fn main() {
   var rng = random.new(2077)
   message = rng.bytes(1 << 20)
 
@@ -15,15 +16,9 @@ fn main() -> u8 {
   decoded = rankcode.decode(readings)
   end = Clock.monotonic()
 
+  check_time("encode, age and decode", start)
   Console.print("encode {encoded - start}, age {aged - encoded}, decode {end - aged}")
   Console.print("{decoded.corrected_groups} groups were corrected")
-  if decoded.message != message { return failure("the message changed") }
-  if decoded.corrected_groups == 0 { return failure("no swap was tried") }
-  if end - start > 10s { return failure("that took too long") }
-  0
-}
-
-fn failure(reason: Str) -> u8 {
-  Log.line("{reason}")
-  1
+  check(decoded.message == message, "it's the same message")
+  check(decoded.corrected_groups > 0, "some swap is corrected")
 }

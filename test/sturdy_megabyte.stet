@@ -4,8 +4,7 @@ import rankcode
 import rankcode/capsule { Capsule }
 import rankcode/group
 import rankcode/sturdy { Decoded, Spares }
-
-data Unmet { what: Text }
+import ./checks { Unmet, check, check_time }
 
 fn main() {
   var rng = random.new(2077)
@@ -107,14 +106,4 @@ fn try_decode(damage: Str, cells: [u16]) -> Decoded? {
   decoded = sturdy.decode(cells) catch _ { none }
   check_time("decode after {damage}", start)
   decoded
-}
-
-fn check_time(step: Str, start: MonotonicTime) {
-  took = Clock.monotonic() - start
-  Console.print("{step}: {took}")
-  check(took < 10s, "it takes seconds to {step}")
-}
-
-fn check(holds: Bool, what: Str) {
-  if not holds { fail Unmet { what } }
 }

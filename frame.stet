@@ -16,7 +16,8 @@ const checksum_size = 8
 const trailer_size = 1 + checksum_size
 pub const trailer_groups = trailer_size / bytes_per_group
 
-pub fn wrap(message: [u8]) -> List<u8> {
+// Builds a whole frame, for plain.stet and the tests. `encode` calls `ending`, which copies less.
+pub fn plain_frame(message: [u8]) -> List<u8> {
   claim result.size % bytes_per_group == 0 and holds(result, message)
   claim result == frame_of(message)
 

@@ -1,27 +1,27 @@
 fn with_checksum(bytes: [u8]) -> List<u8> { concat([bytes, crc.crc64(0, bytes).le_bytes()]) }
 
 test "the layout, at each amount of padding" {
-  expect wrap("") == with_checksum([0])
-  expect wrap("a") == with_checksum(['a', 0, 0, 2])
-  expect wrap("ab") == with_checksum(['a', 'b', 0, 1])
-  expect wrap("abc") == with_checksum(['a', 'b', 'c', 0])
+  expect plain_frame("") == with_checksum([0])
+  expect plain_frame("a") == with_checksum(['a', 0, 0, 2])
+  expect plain_frame("ab") == with_checksum(['a', 'b', 0, 1])
+  expect plain_frame("abc") == with_checksum(['a', 'b', 'c', 0])
 }
 
 test "a frame fills whole groups, and gives back its message" (message: List<u8>) {
-  frame = wrap(message)
+  frame = plain_frame(message)
   expect frame.size % 3 == 0
   expect message_size(frame) == message.size
   expect frame.starts_with(message)
 }
 
 test "any flipped bit shows" {
-  var frame = wrap("Open in 2077.")
+  var frame = plain_frame("Open in 2077.")
   frame[each(0..frame.size)] ^= u8(1) << each(0..8)
   expect message_size(frame) is none
 }
 
 test "a frame that's cut short is refused" {
-  frame = wrap("Open in 2077.")
+  frame = plain_frame("Open in 2077.")
   for size in 0..frame.size { expect message_size(frame[..size]) is none }
 }
 
@@ -48,5 +48,7 @@ test "impossible padding is refused, even under a right checksum" {
 }
 
 test "a frame can be started anywhere in its message" (message: List<u8>) {
-  for start in 0..=message.size { expect ending(message, start) == wrap(message)[start..] }
+  for start in 0..=message.size {
+    expect ending(message, start) == plain_frame(message)[start..]
+  }
 }

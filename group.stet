@@ -74,8 +74,8 @@ pub fn reads_flat(charges: Charges) -> Bool {
   charges.all(charge => charge == charges[0])
 }
 
-// Whether three of the cells read the same.
-internal fn has_three_alike(charges: Charges) -> Bool {
+// Whether the group has faded, so that three of its cells read the same.
+internal fn reads_faded(charges: Charges) -> Bool {
   claim result == is_faded(charges)
 
   for last in 0..size {
@@ -260,7 +260,7 @@ pub spec fn is_flat(charges: [u16]) -> Bool {
   every cell in 0..charges.size { charges[cell] == charges[0] }
 }
 
-// Whether three cells read the same, which takes more than one swap or tie.
+// A group has *faded* if three of its cells read the same, which takes more than one swap or tie.
 internal spec fn is_faded(charges: Charges) -> Bool {
   any c in 0..size {
     any b in 0..c {

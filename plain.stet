@@ -6,7 +6,7 @@ part of rankcode
 fn plain_encode(message: [u8]) -> List<u16> {
   claim stores(result, frame.frame_of(message))
 
-  bytes = frame.wrap(message)
+  bytes = frame.plain_frame(message)
   var cells = List<u16>()
   cells.reserve(bytes.size / bytes_per_group * group.size)
   for index in 0..bytes.size / bytes_per_group {
@@ -29,7 +29,7 @@ fn plain_decode(cells: [u16]) -> Decoded fails Damaged {
   claim succeeds == (is_readable(cells) and checks_out(cells))
 
   // A message is only returned if it matches the checksum that was read with it.
-  claim if succeeds { frame.holds(bytes_in(cells), result.message) }
+  claim if succeeds { frame.holds(frame_in(cells), result.message) }
   claim if succeeds {
     result.corrected_groups == corrected_in(cells, 0, cells.size / 12)
   }
@@ -57,7 +57,7 @@ fn plain_decode(cells: [u16]) -> Decoded fails Damaged {
     bytes.extend([u8(value % 256), u8(value / 256 % 256), u8(value / 65_536)])
   }
 
-  prove bytes == bytes_in(cells)
+  prove bytes == frame_in(cells)
   size = frame.message_size(bytes) else fail :bad_checksum
   if bytes[bytes.size - 8..].all(byte => byte == 0) and has_faded_trailer(cells) {
     fail :bad_checksum

@@ -164,7 +164,7 @@ spec fn byte_in(cells: [u16], at: Int) -> u8 {
 
 // Whether readable cells spell a sound frame, with a checksum that hasn't just drained away.
 spec fn checks_out(cells: [u16]) -> Bool {
-  frame.is_sound(bytes_in(cells)) and not has_blank_checksum(cells)
+  frame.is_sound(frame_in(cells)) and not has_blank_checksum(cells)
 }
 
 // Whether the checksum reads as 0, from groups that have lost their order.
@@ -180,6 +180,6 @@ spec fn ends_faded(cells: [u16]) -> Bool {
 }
 
 // The frame that readable cells spell, once each group has been corrected.
-spec fn bytes_in(cells: [u16]) -> [u8] {
+spec fn frame_in(cells: [u16]) -> [u8] {
   range_list(0, cells.size / 12 * 3).map(at => byte_in(cells, at))
 }

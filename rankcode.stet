@@ -97,7 +97,7 @@ pub fn decode(cells: [u16]) -> Decoded fails Damaged {
   claim succeeds == (is_readable(cells) and checks_out(cells))
 
   // A message is only returned if it matches the checksum that was read with it.
-  claim if succeeds { frame.holds(bytes_in(cells), result.message) }
+  claim if succeeds { frame.holds(frame_in(cells), result.message) }
   claim if succeeds {
     result.corrected_groups == corrected_in(cells, 0, cells.size / 12)
   }
@@ -156,7 +156,7 @@ fn has_faded_trailer(cells: [u16]) -> Bool {
 
   groups = cells.size / group.size
   for index in groups - frame.trailer_groups..groups {
-    if group.has_three_alike(group_at(cells, index)) { return true }
+    if group.reads_faded(group_at(cells, index)) { return true }
   }
 
   false

@@ -33,9 +33,9 @@ test "a group's bytes only reach the spares of its own stripe" {
 
 test "every stripe can use up its spares at once" (spares: Spares, seed: Int) {
   var rng = random.new(seed)
-  written = add_spares(rng.bytes(3 * rng.between(1, 400)), spares)
-  groups = written.size / 3
-  var bytes = copy written, is_lost = List.filled(groups, false)
+  stored = add_spares(rng.bytes(3 * rng.between(1, 400)), spares)
+  groups = stored.size / 3
+  var bytes = copy stored, is_lost = List.filled(groups, false)
   var left = List.filled(count(groups), Int(spares)), order = List.filled_by(groups, index => index)
   rng.shuffle(edit order)
   for index in order {
@@ -46,8 +46,8 @@ test "every stripe can use up its spares at once" (spares: Spares, seed: Int) {
     bytes[3 * index..3 * index + 3].copy_from(rng.bytes(3))
   }
 
-  expect repair(bytes, is_lost, spares) == written
-  expect repair_last_byte(bytes, is_lost, spares) == written.last()
+  expect repair(bytes, is_lost, spares) == stored
+  expect repair_last_byte(bytes, is_lost, spares) == stored.last()
 }
 
 test "one stripe that has lost too much can't borrow another's spares" {

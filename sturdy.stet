@@ -97,7 +97,7 @@ pub fn decode(cells: [u16]) -> Decoded fails Damaged {
   if is_basic_capsule(cells) { fail :beyond_repair }
 
   readings = read_groups(cells)
-  bytes = bytes_in(readings)
+  bytes = spell(readings)
   if confirm(bytes, readings) is some(decoded) { return decoded }
 
   // The last byte has the number of spares, but it may need repair itself. So each number is tried
@@ -143,8 +143,8 @@ fn read_group(charges: group.Charges) -> Reading {
   if group.reads_flat(charges) { :unreadable } else { group.read(charges) }
 }
 
-// An unreadable group gives zeros.
-fn bytes_in(readings: [Reading]) -> List<u8> {
+// Returns the bytes that the groups read as. An unreadable group gives zeros.
+fn spell(readings: [Reading]) -> List<u8> {
   claim result == spelled(readings)
 
   var bytes = List.filled(readings.size * bytes_per_group, u8(0))
@@ -170,24 +170,24 @@ fn confirm(bytes: [u8], readings: [Reading]) -> Decoded? {
 
   spares = try Spares.of(try bytes.last())
   message = try envelope.unwrap(try stripes.contents_of(bytes, spares))
-  written = bytes_for(message, spares)
-  if written.size != readings.size * bytes_per_group { return none }
+  stored = bytes_for(message, spares)
+  if stored.size != readings.size * bytes_per_group { return none }
 
   var stripe_costs = List.filled(stripes.count(readings.size), 0)
   var corrected_groups = 0, repaired_groups = 0
   for index, reading in readings {
     invariant stripe_costs.size == stripes_in(readings.size)
     invariant every stripe in 0..stripe_costs.size {
-      stripe_costs[stripe] == cost_before(written, readings, stripe, index)
+      stripe_costs[stripe] == cost_before(stored, readings, stripe, index)
     }
 
-    invariant corrected_groups == corrected_before(written, readings, index)
-    invariant repaired_groups == repaired_before(written, readings, index)
+    invariant corrected_groups == corrected_before(stored, readings, index)
+    invariant repaired_groups == repaired_before(stored, readings, index)
     invariant if is_unharmed(bytes, readings) {
       repaired_groups == 0 and every total in stripe_costs { total == 0 }
     }
 
-    cost = cost_of(reading, value_at(written, index))
+    cost = cost_of(reading, value_at(stored, index))
     stripe_costs[index % stripe_costs.size] += cost
     if cost > 0 { repaired_groups += 1 } else if reading is :corrected(_) { corrected_groups += 1 }
   }
@@ -197,9 +197,9 @@ fn confirm(bytes: [u8], readings: [Reading]) -> Decoded? {
   Decoded { message, spares, corrected_groups, repaired_groups, highest_cost }
 }
 
-fn cost_of(reading: Reading, written: group.Value) -> Int {
+fn cost_of(reading: Reading, stored: group.Value) -> Int {
   match reading {
-    :intact(value) | :corrected(value) => if value == written { 0 } else { 2 }
+    :intact(value) | :corrected(value) => if value == stored { 0 } else { 2 }
     :unreadable => 1
   }
 }

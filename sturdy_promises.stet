@@ -9,14 +9,14 @@ pub proof fn swaps_cost_nothing(message: [u8], spares: Spares, readings: [u16]) 
   claim decode(readings).message == message and decode(readings).spares == spares
   claim decode(readings).repaired_groups == 0 and decode(readings).highest_cost == 0
 
-  if bytes_for(message, spares) returns written {
-    swaps_are_undone(encode(message, spares), written, readings)
-    layout_is_found(written, message, spares)
+  if bytes_for(message, spares) returns bytes {
+    swaps_are_undone(encode(message, spares), bytes, readings)
+    layout_is_found(bytes, message, spares)
     envelope.envelope_opens(message, spares)
-    label_is_not_basic(written, readings)
+    label_is_not_basic(bytes, readings)
 
     // So `decode` accepts the bytes as it reads them, before it tries any repair.
-    prove is_unharmed(written, readings_in(readings))
+    prove is_unharmed(bytes, readings_in(readings))
   }
 }
 

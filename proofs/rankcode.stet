@@ -129,7 +129,7 @@ proof fn outcome_adds_on(
 
 proof fn bytes_are_spelled(cells: [u16], bytes: [u8]) {
   require bytes.size == cells.size / 12 * 3, are_read(cells, 0, bytes, cells.size / 12)
-  claim bytes == bytes_in(cells)
+  claim bytes == frame_in(cells)
 }
 
 proof fn explained_is_readable(cells: [u16], index: Int) {

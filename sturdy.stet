@@ -49,6 +49,9 @@ Damaged is Shown {
   }
 }
 
+// How some readings differ from a capsule. The fields mean what they do in `Decoded`.
+data Tally { corrected_groups: Size, repaired_groups: Size, highest_cost: Size }
+
 // Returns the charge to put in each cell. There's a group for each 3 bytes, 14 groups more, and
 // `spares` groups for each stripe. A stripe has up to 255 groups, including its spares.
 pub fn encode(message: [u8], spares: Spares) -> List<u16> {
@@ -98,7 +101,7 @@ pub fn decode(cells: [u16]) -> Decoded fails Damaged {
 
   readings = read_groups(cells)
   bytes = spell(readings)
-  if confirm(bytes, readings) is some(decoded) { return decoded }
+  if open_and_tally(bytes, readings) is some(decoded) { return decoded }
 
   // The last byte has the number of spares, but it may need repair itself. So each number is tried
   // on that byte, and on the rest only if the byte then agrees.
@@ -106,7 +109,7 @@ pub fn decode(cells: [u16]) -> Decoded fails Damaged {
   for spares in 0..=reed_solomon.max_spares {
     if stripes.repair_last_byte(bytes, is_lost, spares) != u8(spares) { continue }
     repaired = stripes.repair(bytes, is_lost, spares) else continue
-    if confirm(repaired, readings) is some(decoded) { return decoded }
+    if open_and_tally(repaired, readings) is some(decoded) { return decoded }
   }
 
   fail :beyond_repair
@@ -161,7 +164,7 @@ fn spell(readings: [Reading]) -> List<u8> {
 
 // Returns the message in these bytes, if it matches its checksum and the readings are within repair
 // of its capsule. That capsule is worked out afresh, so nothing here trusts the repair.
-fn confirm(bytes: [u8], readings: [Reading]) -> Decoded? {
+fn open_and_tally(bytes: [u8], readings: [Reading]) -> Decoded? {
   claim if result is some(decoded) {
     is_confirmed(decoded, bytes_for(decoded.message, decoded.spares), readings)
   }
@@ -173,6 +176,25 @@ fn confirm(bytes: [u8], readings: [Reading]) -> Decoded? {
   stored = bytes_for(message, spares)
   if stored.size != readings.size * bytes_per_group { return none }
 
+  Tally { corrected_groups, repaired_groups, highest_cost } = try tally(stored, readings)
+  if highest_cost > spares { return none }
+  Decoded { message, spares, corrected_groups, repaired_groups, highest_cost }
+}
+
+// Compares each reading with the value that was stored. It returns none if there are no readings.
+fn tally(stored: [u8], readings: [Reading]) -> Tally? {
+  require stored.size == readings.size * bytes_per_group
+  claim (result is none) == readings.is_empty()
+  claim if result is some(found) {
+    found.corrected_groups == corrected_before(stored, readings, readings.size)
+      and found.repaired_groups == repaired_before(stored, readings, readings.size)
+      and is_highest_cost(found.highest_cost, stored, readings)
+  }
+
+  claim if result is some(found) and costs_nothing(stored, readings) {
+    found.repaired_groups == 0 and found.highest_cost == 0
+  }
+
   var stripe_costs = List.filled(stripes.count(readings.size), 0)
   var corrected_groups = 0, repaired_groups = 0
   for index, reading in readings {
@@ -183,7 +205,7 @@ fn confirm(bytes: [u8], readings: [Reading]) -> Decoded? {
 
     invariant corrected_groups == corrected_before(stored, readings, index)
     invariant repaired_groups == repaired_before(stored, readings, index)
-    invariant if is_unharmed(bytes, readings) {
+    invariant if costs_nothing(stored, readings) {
       repaired_groups == 0 and every total in stripe_costs { total == 0 }
     }
 
@@ -192,9 +214,7 @@ fn confirm(bytes: [u8], readings: [Reading]) -> Decoded? {
     if cost > 0 { repaired_groups += 1 } else if reading is :corrected(_) { corrected_groups += 1 }
   }
 
-  highest_cost = try stripe_costs.max()
-  if highest_cost > spares { return none }
-  Decoded { message, spares, corrected_groups, repaired_groups, highest_cost }
+  Tally { corrected_groups, repaired_groups, highest_cost: try stripe_costs.max() }
 }
 
 fn cost_of(reading: Reading, stored: group.Value) -> Int {

@@ -54,17 +54,24 @@ spec fn repaired_before(bytes: [u8], readings: [Reading], end: Int) -> Int {
   range_list(0, end).count(index => cost_at(bytes, readings, index) > 0)
 }
 
-spec fn is_confirmed(decoded: Decoded, bytes: [u8], readings: [Reading]) -> Bool {
+spec fn costs_nothing(bytes: [u8], readings: [Reading]) -> Bool {
+  every index in 0..readings.size { cost_at(bytes, readings, index) == 0 }
+}
+
+spec fn is_highest_cost(cost: Int, bytes: [u8], readings: [Reading]) -> Bool {
   groups = readings.size
-  bytes.size == 3 * groups
-    and decoded.corrected_groups == corrected_before(bytes, readings, groups)
-    and decoded.repaired_groups == repaired_before(bytes, readings, groups)
-    and (every stripe in 0..stripes_in(groups) {
-      cost_before(bytes, readings, stripe, groups) <= decoded.highest_cost
-    })
+  (every stripe in 0..stripes_in(groups) { cost_before(bytes, readings, stripe, groups) <= cost })
     and (any stripe in 0..stripes_in(groups) {
-      cost_before(bytes, readings, stripe, groups) == decoded.highest_cost
+      cost_before(bytes, readings, stripe, groups) == cost
     })
+}
+
+// Whether the readings are within repair of these bytes, and the counts are of how they differ.
+spec fn is_confirmed(decoded: Decoded, bytes: [u8], readings: [Reading]) -> Bool {
+  bytes.size == 3 * readings.size
+    and decoded.corrected_groups == corrected_before(bytes, readings, readings.size)
+    and decoded.repaired_groups == repaired_before(bytes, readings, readings.size)
+    and is_highest_cost(decoded.highest_cost, bytes, readings)
     and decoded.highest_cost <= decoded.spares
 }
 
@@ -155,7 +162,7 @@ spec fn is_unharmed(bytes: [u8], readings: [Reading]) -> Bool {
     and envelope.is_sound(envelope_in(bytes))
     and bytes_for(envelope.message_in(envelope_in(bytes)), spares_in(bytes)) returns _
     and bytes_for(envelope.message_in(envelope_in(bytes)), spares_in(bytes)) == bytes
-    and every index in 0..readings.size { cost_at(bytes, readings, index) == 0 }
+    and costs_nothing(bytes, readings)
 }
 
 spec fn is_opened(decoded: Decoded, bytes: [u8]) -> Bool {

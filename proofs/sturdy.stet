@@ -157,7 +157,6 @@ spec fn envelope_in(bytes: [u8]) -> [u8] {
 // as they say.
 spec fn is_unharmed(bytes: [u8], readings: [Reading]) -> Bool {
   bytes.size == 3 * readings.size
-    and bytes.size <= 1 << 48
     and spares_in(bytes) <= 128
     and envelope.is_sound(envelope_in(bytes))
     and bytes_for(envelope.message_in(envelope_in(bytes)), spares_in(bytes)) returns _

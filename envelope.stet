@@ -66,9 +66,16 @@ fn mask_for(checksum: [u8], block: Size) -> [u8; 32] {
   sha256.sha256(checksum + u64(block).le_bytes())
 }
 
+// The *trailer* is what follows the zeros, and these say how far from the envelope's end its parts
+// start. They're the claims' own numbers, so that a slip in the code's sizes can't change both.
+pub const label_from_end = 8 + 1                    // The label, and the number of spares.
+const checksum_from_end = 32 + label_from_end       // That's 41 bytes.
+pub const trailer_from_end = 1 + checksum_from_end  // With the count of zeros, it's 42.
+pub const trailer_groups = trailer_from_end / 3     // These are the 14 groups of bookkeeping.
+
 // The layout at the top of this file.
 pub spec fn envelope_of(message: [u8], spares: Spares) -> [u8] {
-  claim result.size == (message.size + 2) / 3 * 3 + 42
+  claim result.size == (message.size + 2) / 3 * 3 + trailer_from_end
 
   checksum = sha256.sha256_of(message)
   padding: [u8] = match message.size % 3 {
@@ -82,21 +89,21 @@ pub spec fn envelope_of(message: [u8], spares: Spares) -> [u8] {
 
 // Whether an envelope's message matches its checksum.
 pub spec fn is_sound(envelope: [u8]) -> Bool {
-  envelope.size >= 42
-    and envelope[envelope.size - 42] <= envelope.size - 42
+  trailer_at = envelope.size - trailer_from_end
+  trailer_at >= 0
+    and envelope[trailer_at] <= trailer_at
     and sha256.sha256_of(message_in(envelope)) == checksum_in(envelope)
 }
 
 pub spec fn message_in(envelope: [u8]) -> [u8] {
-  if envelope.size < 42 { return [] }
-  scrambled(
-    envelope[..max(0, envelope.size - 42 - envelope[envelope.size - 42])],
-    checksum_in(envelope),
-  )
+  trailer_at = envelope.size - trailer_from_end
+  if trailer_at < 0 { return [] }
+  scrambled(envelope[..max(0, trailer_at - envelope[trailer_at])], checksum_in(envelope))
 }
 
 pub spec fn checksum_in(envelope: [u8]) -> [u8] {
-  if envelope.size < 42 { [] } else { envelope[envelope.size - 41..envelope.size - 9] }
+  if envelope.size < trailer_from_end { return [] }
+  envelope[envelope.size - checksum_from_end..envelope.size - label_from_end]
 }
 
 spec fn scrambled(bytes: [u8], checksum: [u8]) -> [u8] {
@@ -116,7 +123,7 @@ pub proof fn envelope_opens(message: [u8], spares: Spares) {
   spec envelope = envelope_of(message, spares)
   claim is_sound(envelope) and message_in(envelope) == message
   claim checksum_in(envelope) == sha256.sha256_of(message)
-  claim envelope[envelope.size - 9] == 's' and envelope[envelope.size - 1] == spares
+  claim envelope[envelope.size - label_from_end] == 's' and envelope[envelope.size - 1] == spares
 
   spec checksum = sha256.sha256_of(message)
   prove every at in 0..message.size {

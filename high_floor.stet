@@ -3,13 +3,21 @@
 
 import ./capsule { Capsule, Years }
 import ./frame
-import ./group { Charges, charges_at }
+import ./group { Charges, charges_at, levels }
 import ./packing { number_at, stores }
 import ./rankcode
 import ./sturdy { Spares }
 
+const fullest = levels[11]
+const second_fullest = levels[10]
+
+// This is one above the third fullest level. At that level itself, three cells would end in a tie.
+const lasting_floor: u16 = 38_401
+
+claim lasting_floor == levels[9] + 1
+
 pub proof fn basic_message_lasts(message: [u8], buried: Capsule, years: Years) {
-  require buried.written() == rankcode.encode(message), buried.floor >= 38_401
+  require buried.written() == rankcode.encode(message), buried.floor >= lasting_floor
   claim if buried.read_after(years) returns readings {
     rankcode.decode(readings).message == message
   }
@@ -21,7 +29,7 @@ pub proof fn basic_message_lasts(message: [u8], buried: Capsule, years: Years) {
 }
 
 pub proof fn sturdy_message_lasts(message: [u8], spares: Spares, buried: Capsule, years: Years) {
-  require buried.written() == sturdy.encode(message, spares), buried.floor >= 38_401
+  require buried.written() == sturdy.encode(message, spares), buried.floor >= lasting_floor
   claim if buried.read_after(years) returns readings { sturdy.decode(readings).message == message }
 
   if buried.read_after(years) returns readings and sturdy.bytes_for(message, spares) returns bytes {
@@ -33,7 +41,7 @@ pub proof fn sturdy_message_lasts(message: [u8], spares: Spares, buried: Capsule
 proof fn wear_is_light(written: [u16], bytes: [u8], readings: [u16]) {
   require stores(written, bytes), readings.size == written.size
   require every cell in 0..written.size {
-    min(written[cell], 38_401) <= readings[cell] <= written[cell]
+    min(written[cell], lasting_floor) <= readings[cell] <= written[cell]
   }
 
   claim group.is_lightly_worn(written, readings)
@@ -47,7 +55,7 @@ proof fn wear_is_light(written: [u16], bytes: [u8], readings: [u16]) {
 
 proof fn only_the_fullest_two_move(value: group.Value, readings: Charges) {
   require every cell in 0..12 {
-    min(group.write(value)[cell], 38_401) <= readings[cell] <= group.write(value)[cell]
+    min(group.write(value)[cell], lasting_floor) <= readings[cell] <= group.write(value)[cell]
   }
 
   claim group.has_one_swap_at_most(group.write(value), readings)
@@ -60,14 +68,17 @@ proof fn two_move_at_most(written: Charges, readings: Charges) {
     every a in 0..b { written[a] != written[b] }
   }
 
-  require every cell in 0..12 { written[cell] <= 38_400 or written[cell] is 48_000 | 60_000 }
   require every cell in 0..12 {
-    min(written[cell], 38_401) <= readings[cell] <= written[cell]
+    written[cell] < lasting_floor or written[cell] == second_fullest or written[cell] == fullest
+  }
+
+  require every cell in 0..12 {
+    min(written[cell], lasting_floor) <= readings[cell] <= written[cell]
   }
 
   claim group.has_one_swap_at_most(written, readings)
 
-  if written.find(48_000) is some(a) and written.find(60_000) is some(b) {
+  if written.find(second_fullest) is some(a) and written.find(fullest) is some(b) {
     prove group.is_in_order_but(written, readings, min(a, b), max(a, b))
   } else {
     prove group.is_in_order_but(written, readings, 0, 1)

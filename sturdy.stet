@@ -16,7 +16,7 @@ must not panic
 
 part sturdy_promises, proofs/sturdy
 
-import ./envelope
+import ./envelope { label_from_end, trailer_from_end, trailer_groups }
 import ./group { Reading }
 import ./packing {
   bytes_per_group, group_at, number_at, set_value_at, stores, stores_first, value_at,
@@ -52,15 +52,15 @@ Damaged is Shown {
 // How some readings differ from a capsule. The fields mean what they do in `Decoded`.
 data Tally { corrected_groups: Size, repaired_groups: Size, highest_cost: Size }
 
-// Returns the charge to put in each cell. There's a group for each 3 bytes, 14 groups more, and
-// `spares` groups for each stripe. A stripe has up to 255 groups, including its spares.
+// Returns the charge to put in each cell. There's a group for each 3 bytes, 14 for the envelope's
+// trailer, and `spares` for each stripe. A stripe has up to 255 groups, including its spares.
 pub fn encode(message: [u8], spares: Spares) -> List<u16> {
   claim never panics
   claim terminates
   claim bytes_for(message, spares) returns _ and stores(result, bytes_for(message, spares))
   claim result.size % 12 == 0 and is_least_size(result.size / 12, message.size, spares)
 
-  proof stripes_are_counted(message.size.ceil_div(3) + 14, spares)
+  proof stripes_are_counted(message.size.ceil_div(3) + trailer_groups, spares)
   bytes = bytes_for(message, spares)
   var cells = List<u16>()
   cells.reserve(bytes.size / bytes_per_group * group.size)

@@ -55,10 +55,10 @@ pub proof fn basic_format_is_refused(message: [u8], readings: [u16]) {
   rankcode.message_survives(message, readings)
 }
 
-// Whether there's a group for each 3 bytes, 14 more, and the spares of each stripe, and one stripe
-// fewer wouldn't hold that.
+// Whether there's a group for each 3 bytes, the trailer's 14, and the spares of each stripe, and
+// one stripe fewer wouldn't hold that.
 pub spec fn is_least_size(groups: Int, bytes: Int, spares: Int) -> Bool {
-  (needed, fewer) = (bytes.ceil_div(3) + 14, stripes_in(groups) - 1)
+  (needed, fewer) = (bytes.ceil_div(3) + trailer_groups, stripes_in(groups) - 1)
   groups == needed + spares * stripes_in(groups) and needed + spares * fewer > 255 * fewer
 }
 

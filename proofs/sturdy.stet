@@ -5,7 +5,7 @@ part of sturdy
 
 // Whether these are some spare groups, as many as the message needs, and then its envelope.
 spec fn is_laid_out(bytes: [u8], message: [u8], spares: Spares) -> Bool {
-  needed = message.size.ceil_div(3) + 14
+  needed = message.size.ceil_div(3) + trailer_groups
   spare_bytes = 3 * spares * needed.ceil_div(255 - spares)
   bytes.size == spare_bytes + 3 * needed
     and bytes[spare_bytes..] == envelope.envelope_of(message, spares)
@@ -174,7 +174,7 @@ spec fn is_opened(decoded: Decoded, bytes: [u8]) -> Bool {
 proof fn layout_is_found(bytes: [u8], message: [u8], spares: Spares) {
   require is_laid_out(bytes, message, spares)
   claim spares_in(bytes) == spares and envelope_in(bytes) == envelope.envelope_of(message, spares)
-  claim bytes.size >= 42 and bytes[bytes.size - 9] == 's'
+  claim bytes.size >= trailer_from_end and bytes[bytes.size - label_from_end] == 's'
 }
 
 proof fn swaps_are_undone(written: [u16], bytes: [u8], cells: [u16]) {
@@ -188,9 +188,10 @@ proof fn swaps_are_undone(written: [u16], bytes: [u8], cells: [u16]) {
   }
 }
 
+// The label starts the third group from the end, where a basic capsule has its count of zeros.
 proof fn label_is_not_basic(bytes: [u8], cells: [u16]) {
-  require cells.size == 4 * bytes.size, bytes.size % 3 == 0, bytes.size >= 9
-  require bytes[bytes.size - 9] == 's'
+  require cells.size == 4 * bytes.size, bytes.size % 3 == 0, bytes.size >= label_from_end
+  require bytes[bytes.size - label_from_end] == 's'
   require cost_at(bytes, readings_in(cells), cells.size / 12 - 3) == 0
   claim rankcode.decode(cells) fails
 

@@ -193,6 +193,9 @@ proof fn label_is_not_basic(bytes: [u8], cells: [u16]) {
   require cells.size == 4 * bytes.size, bytes.size % 3 == 0, bytes.size >= label_from_end
   require bytes[bytes.size - label_from_end] == 's'
   require cost_at(bytes, readings_in(cells), cells.size / 12 - 3) == 0
+
+  // A proof's list has no limit, but `decode` takes a real one, which holds at most 2^48 items.
+  require cells.size <= Size.max_items()
   claim rankcode.decode(cells) fails
 
   rankcode.bad_padding_is_refused(cells)

@@ -176,7 +176,7 @@ test "draining, and a swap or a tie in every group, cost nothing" (message: List
   expect decode(cells) == report(message, 0, swapped, 0, 0)
 }
 
-// A group's cost, in the words of NOTES.md.
+// A group's cost, in the words of README.md.
 fn model_cost(written: [u16], readings: [u16], index: Int) -> Int {
   charges = group_at(readings, index)
   reading = group.read(charges)

@@ -121,6 +121,7 @@ fn measure_wear(written: [u16], readings: [u16]) -> Wear {
 
   var wear = Wear {}
   for index in 0..written.size / group.size {
+    // Both counts are right for the groups so far.
     invariant wear.lost == lost_before(written, readings, index)
     invariant wear.corrected == corrected_before(written, readings, index)
     invariant if rankcode.has_drained_flat(readings) { wear.lost == index }
